@@ -1,0 +1,15 @@
+# Notes
+
+## Open questions
+- **Should covering reach nodes that have no demand?** The spec says that "a node" is left unserved only when nothing is in range, so it does, and may open a hub for an empty junction. The other two goals only count nodes with demand.
+- **Is the worst trip weighted by demand?** Taken as no: it's the longest distance that anyone travels. The total is weighted.
+- **What is covering's objective?** Taken as the number of new hubs, which has no cap. So its swaps close more hubs than they open.
+- **What if the hubs are too few for a network that's in several pieces?** The call is refused, and says how many it would take, since a short trip that ignores a whole piece would mislead.
+
+## Rules that must always hold
+1. Every served node is sent to its nearest hub, and its backup is the next nearest.
+2. An existing hub is never moved or closed.
+3. New hubs go only on permitted sites, and there are never more than I asked for.
+4. Every accepted swap makes the objective strictly smaller, and leaves nobody without a hub.
+5. When covering, nobody who's served is out of range, and a node is unserved only if no permitted site or existing hub is in range.
+6. The figures that I'm given are true: the total, the worst-served node, and the cost of losing each hub.
