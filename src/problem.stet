@@ -1,0 +1,79 @@
+// What a caller asks for, and why it may be refused.
+
+// An edge can be traveled in either direction.
+pub data Edge { from: Int, to: Int, length: Int }
+
+// Where new hubs may go.
+pub type Sites = anywhere | only(List<Int>)
+
+pub data Problem {
+  // Has an item for each node, so the nodes are numbered 0..demand.size.
+  demand: List<Int>,
+  edges: List<Edge>,
+  sites: Sites = :anywhere,
+  // Hubs that are there already. They needn't be on permitted sites.
+  existing: List<Int> = [],
+}
+
+// The first two hold the most new hubs to place. The last holds the longest trip to allow.
+pub type Goal = shortest_worst(Int) | shortest_total(Int) | cover_within(Int)
+
+pub type Refusal =
+  | no_such_node(Int)
+  | negative_length(Edge)
+  | negative_demand(Int)  // Holds the node.
+  | negative_goal
+  | too_large
+
+Refusal is Shown {
+  fn text(self) -> Text {
+    match self {
+      :no_such_node(node) => "there's no node {node}"
+      :negative_length(edge) => "the edge from {edge.from} to {edge.to} has a negative length"
+      :negative_demand(node) => "node {node} has a negative demand"
+      :negative_goal => "the goal's number of hubs or distance is negative"
+      :too_large => "the total length times the total demand is over 10^18, so use larger units"
+    }
+  }
+}
+
+// No trip is longer than all the edges together, so this bounds every total. It leaves room to add
+// a few such totals in an Int.
+const max_travel = 1_000_000_000_000_000_000
+
+// Fails with the first thing that's wrong.
+pub fn Problem.check(self, goal: Goal) fails Refusal {
+  for edge in @edges {
+    @check_node(edge.from)
+    @check_node(edge.to)
+    if edge.length < 0 { fail :negative_length(edge) }
+  }
+
+  if @demand.find_where(amount => amount < 0) is some(node) { fail :negative_demand(node) }
+  for hub in @existing { @check_node(hub) }
+  if @sites is :only(sites) {
+    for site in sites { @check_node(site) }
+  }
+
+  if goal.amount() < 0 { fail :negative_goal }
+  if not @fits() { fail :too_large }
+}
+
+fn Problem.check_node(self, node: Int) fails Refusal {
+  if not (0 <= node < @demand.size) { fail :no_such_node(node) }
+}
+
+// Each total counts as at least 1, since the other has to fit by itself too.
+fn Problem.fits(self) -> Bool {
+  var length: i128 = 0, demand: i128 = 0
+  for edge in @edges { length += edge.length }
+  for amount in @demand { demand += amount }
+  max(length, 1) <= max_travel / max(demand, 1)
+}
+
+fn Goal.amount(self) -> Int {
+  match self {
+    :shortest_worst(count) | :shortest_total(count) => count
+    :cover_within(range) => range
+  }
+}
