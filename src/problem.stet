@@ -18,12 +18,18 @@ pub data Problem {
 // The first two hold the most new hubs to place. The last holds the longest trip to allow.
 pub type Goal = shortest_worst(Int) | shortest_total(Int) | cover_within(Int)
 
+// The longest trip that counts as being served.
+pub fn Goal.range(self) -> Int {
+  if self is :cover_within(range) { range } else { Int.max_value() }
+}
+
 pub type Refusal =
   | no_such_node(Int)
   | negative_length(Edge)
   | negative_demand(Int)  // Holds the node.
   | negative_goal
   | too_large
+  | too_few_hubs(Int)  // Holds how many new hubs it takes to reach each piece of the network.
 
 Refusal is Shown {
   fn text(self) -> Text {
@@ -33,6 +39,7 @@ Refusal is Shown {
       :negative_demand(node) => "node {node} has a negative demand"
       :negative_goal => "the goal's number of hubs or distance is negative"
       :too_large => "the total length times the total demand is over 10^18, so use larger units"
+      :too_few_hubs(needed) => "reaching everyone takes {needed.with_noun("new hub", "new hubs")}"
     }
   }
 }
