@@ -1,6 +1,7 @@
 // Chooses a first layout that serves everyone who has to be served.
 
 import ./layout { Layout }
+import ./probe { Probe }
 import ./problem { Refusal }
 import ./task { Task }
 
@@ -33,4 +34,33 @@ fn site_for_farthest(task: Task, layout: Layout) -> Int? {
   }
 
   site
+}
+
+// A site's gain is how many waiting nodes it reaches. That only falls as hubs open, so one that was
+// counted earlier is still an upper bound.
+data Bid { site: Int, gain: Int }
+
+fn is_better(a: Bid, b: Bid) -> Bool { a.gain > b.gain or (a.gain == b.gain and a.site < b.site) }
+
+// Opens the site that reaches the most waiting nodes, until none is waiting.
+pub fn greedy_cover(task: Task) -> Layout {
+  var layout = Layout(task.network, task.existing.keys()), probe = Probe(task.demand.size)
+  var bids = Heap.of(task.sites.map(site => Bid { site, gain: Int.max_value() }), is_better)
+  while not task.is_met_by(layout) {
+    site = best_bidder(task, layout, edit bids, edit probe)
+    layout.open(task.network, site)
+  }
+
+  layout
+}
+
+// Counts the best bid again until one turns out to be current, and removes that one.
+fn best_bidder(task: Task, layout: Layout, edit bids: Heap<Bid>, edit probe: Probe) -> Int {
+  loop {
+    bid = bids.pop(is_better) else panic("a waiting node has a site in range")
+    visits = probe.catchment(task.network, layout, bid.site, task.goal.range())
+    gain = visits.count(visit => task.is_waiting(layout, visit.node))
+    if gain == bid.gain { return bid.site }
+    if gain > 0 { bids.push(Bid { site: bid.site, gain }, is_better) }
+  }
 }

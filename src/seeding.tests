@@ -27,3 +27,20 @@ test "each piece of the network that has demand and a site needs a hub" {
   expect farthest(islands, 3) == [0, 1, 2]
   expect farthest(islands, each(0..3)) fails :too_few_hubs(3)
 }
+
+fn covering(problem: Problem, range: Int) -> List<Int> {
+  greedy_cover(Task(problem, :cover_within(range))).hubs.keys()
+}
+
+test "covering opens the site that reaches the most nodes first" {
+  expect covering(road([2, 9, 1, 1, 2]), 2) == [4, 0]
+}
+
+test "covering counts only the nodes that are still waiting" {
+  expect covering(Problem { ..road([1, 1, 1, 1]), existing: [0] }, 1) == [0, 3]
+}
+
+test "covering reaches nodes without demand, and leaves those that no site reaches" {
+  problem = Problem { ..road([5, 5]), demand: [0, 1, 1], sites: :only([0, 1]) }
+  expect covering(problem, 4) == [0, 1]
+}
