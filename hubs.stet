@@ -3,10 +3,30 @@
 
 pub module
 
+import ./src/layout
 import ./src/problem
+import ./src/report
+import ./src/seeding
+import ./src/task { Task }
 
 pub type Edge = problem.Edge
 pub type Sites = problem.Sites
 pub type Problem = problem.Problem
 pub type Goal = problem.Goal
 pub type Refusal = problem.Refusal
+
+pub type Placement = report.Placement
+pub type Hub = report.Hub
+pub type Trip = layout.Trip
+pub type Worst = report.Worst
+
+// Chooses sites for new hubs. The same problem and goal always give the same placement.
+pub fn place(problem: Problem, goal: Goal) -> Placement fails Refusal {
+  task = Task(problem, goal)
+  layout = match goal {
+    :shortest_worst(count) | :shortest_total(count) => seeding.farthest_first(task, count)
+    :cover_within(_) => seeding.greedy_cover(task)
+  }
+
+  report.describe(task, layout)
+}

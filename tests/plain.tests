@@ -1,6 +1,6 @@
 // A slow and obvious model of the spec, which shares no code with the package.
 
-import ../src/problem { Problem }
+import ../src/problem { Goal, Problem }
 
 pub data Model { problem: Problem, distances: List<List<Int?>> }
 
@@ -32,4 +32,53 @@ fn lower(edit known: Int?, found: Int) { known = min(known else found, found) }
 // The (distance, hub) of each hub that's connected to a node, nearest first.
 pub fn Model.ranked(self, hubs: [Int], node: Int) -> List<(Int, Int)> {
   hubs.filter_map(hub => @distances[hub][node].map(distance => (distance, hub))).sorted()
+}
+
+pub fn Model.nodes(self) -> List<Int> { List.filled_by(@problem.demand.size, node => node) }
+
+pub fn Model.permitted(self) -> List<Int> {
+  if @problem.sites is :only(sites) { @nodes().filter(node => sites.has(node)) } else { @nodes() }
+}
+
+// Like `ranked`, without the hubs that are too far away to count.
+pub fn Model.usable(self, goal: Goal, hubs: [Int], node: Int) -> List<(Int, Int)> {
+  ranked = @ranked(hubs, node)
+  if goal is :cover_within(range) { ranked.filter(pair => pair.0 <= range) } else { ranked }
+}
+
+// Whether these hubs serve every node that counts, and that any hub could serve.
+pub fn Model.serves_all(self, goal: Goal, hubs: [Int]) -> Bool {
+  possible = @permitted() + @problem.existing
+  @nodes().all(node => {
+    counts = goal is :cover_within(_) or @problem.demand[node] > 0
+    is_left = @usable(goal, hubs, node).is_empty() and not @usable(goal, possible, node).is_empty()
+    not (counts and is_left)
+  })
+}
+
+pub fn Model.total(self, goal: Goal, hubs: [Int]) -> Int {
+  @nodes().sum(node => @problem.demand[node] * @distance(goal, hubs, node))
+}
+
+pub fn Model.worst(self, goal: Goal, hubs: [Int]) -> Int {
+  customers = @nodes().filter(node => @problem.demand[node] > 0)
+  customers.map(node => @distance(goal, hubs, node)).max() else 0
+}
+
+// An unserved node travels nowhere.
+fn Model.distance(self, goal: Goal, hubs: [Int], node: Int) -> Int {
+  if @usable(goal, hubs, node).first() is some((distance, _)) { distance } else { 0 }
+}
+
+// Every set of hubs that has the existing ones, and just `count` more on permitted sites.
+pub fn Model.layouts(self, count: Int) -> List<List<Int>> {
+  existing = @nodes().filter(node => @problem.existing.has(node))
+  free = @permitted().filter(site => not existing.has(site))
+  subsets(free, count).map(sites => existing + sites)
+}
+
+fn subsets(items: [Int], size: Int) -> List<List<Int>> {
+  if size == 0 { return [[]] }
+  first = items.first() else return []
+  subsets(items[1..], size - 1).map(rest => rest + [first]) + subsets(items[1..], size)
 }

@@ -1,0 +1,80 @@
+// Checks whole placements against the plain model, on many small networks.
+
+import hubs { Goal, Placement, Problem, Trip, place }
+import ./plain { Model }
+import ./samples { tangle }
+
+fn any_goal() -> Goal {
+  each(
+    :shortest_worst(each(0, 1, 2, 4)),
+    :shortest_total(each(0, 1, 2, 4)),
+    :cover_within(each(0, 2, 5, 15)),
+  )
+}
+
+test "placements on tangled networks keep every rule" {
+  goal = any_goal()
+  for seed in 0..150 { expect_rules(tangle(seed), goal) }
+}
+
+fn expect_rules(problem: Problem, goal: Goal) {
+  model = Model(problem)
+  placement = place(problem, goal) catch refusal {
+    expect refusal is :too_few_hubs(needed) and is_just_enough(model, goal, needed)
+    return
+  }
+
+  hubs = placement.hubs.map(hub => hub.node)
+  expect model.serves_all(goal, hubs)
+  expect_allowed_hubs(model, goal, placement)
+  expect_nearest_trips(model, goal, hubs, placement)
+  expect_true_figures(model, goal, hubs, placement)
+}
+
+// Whether the goal's count is too few to serve everyone, and `needed` is the least that can.
+fn is_just_enough(model: Model, goal: Goal, needed: Int) -> Bool {
+  (:shortest_worst(count) | :shortest_total(count)) = goal else return false
+  count < needed
+    and model.layouts(needed).any(hubs => model.serves_all(goal, hubs))
+    and not model.layouts(needed - 1).any(hubs => model.serves_all(goal, hubs))
+}
+
+fn expect_allowed_hubs(model: Model, goal: Goal, placement: Placement) {
+  existing = model.problem.existing
+  new_sites = placement.new_sites()
+  hubs = model.nodes().filter(node => existing.has(node) or new_sites.has(node))
+  expect placement.hubs.map(hub => hub.node) == hubs
+  expect new_sites.all(site => model.permitted().has(site) and not existing.has(site))
+
+  (:shortest_worst(count) | :shortest_total(count)) = goal else return
+  expect new_sites.size <= count
+  if new_sites.size < count {
+    expect model.total(goal, hubs) == model.total(goal, existing + model.permitted())
+  }
+}
+
+fn expect_nearest_trips(model: Model, goal: Goal, hubs: [Int], placement: Placement) {
+  trips = model.nodes().map(node => {
+    model.usable(goal, hubs, node).map(((distance, hub)) => Trip { hub, distance })
+  })
+
+  expect placement.trips == trips.map(choices => choices.get(0))
+  expect placement.backups == trips.map(choices => choices.get(1))
+  expect placement.unserved() == model.nodes().filter(node => trips[node].is_empty())
+  for hub in placement.hubs {
+    expect hub.users == model.nodes().filter(node => trips[node].first()?.hub == hub.node)
+    expect hub.demand == hub.users.sum(user => model.problem.demand[user])
+  }
+}
+
+fn expect_true_figures(model: Model, goal: Goal, hubs: [Int], placement: Placement) {
+  expect placement.total_trip == model.total(goal, hubs)
+
+  longest = model.worst(goal, hubs)
+  worst = model.nodes().find_where(node => {
+    model.problem.demand[node] > 0 and placement.trips[node]?.distance == longest
+  })
+
+  expect placement.worst?.node == worst
+  expect (placement.worst?.distance else 0) == longest
+}
