@@ -1,0 +1,34 @@
+import ../tests/plain { Model }
+import ../tests/samples { tangle }
+import ./probe { Probe }
+import ./problem { Goal }
+import ./seeding
+
+const goal: Goal = :shortest_total(3)
+
+// Tries closing each hub in turn, and measures everything again.
+fn plain_spares(model: Model, hubs: [Int], site: Int, range: Int) -> List<Spare> {
+  hubs.filter_map(hub => {
+    swapped = hubs.filter(other => other != hub) + [site]
+    is_spare = model.serves_all(goal, swapped) and model.worst(goal, swapped) <= range
+    change = model.total(goal, swapped) - model.total(goal, hubs)
+    if is_spare { Spare { hub, change } } else { none }
+  })
+}
+
+test "a forecast is exactly what each swap would do" {
+  range = each(0, 2, 9, Int.max_value())
+  for seed in 0..100 {
+    problem = tangle(seed)
+    model = Model(problem)
+    task = Task(problem, goal)
+    layout = seeding.farthest_first(task, 3) catch :too_few_hubs(_) { continue }
+    forecast = Forecast(task, layout, range)
+
+    var probe = Probe(problem.demand.size)
+    for site in task.sites.filter(site => not layout.hubs.has(site)) {
+      spares = forecast.spares(task, layout, probe.catchment(task.network, layout, site, range))
+      expect spares == plain_spares(model, layout.hubs.keys(), site, range)
+    }
+  }
+}
