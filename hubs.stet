@@ -4,9 +4,11 @@
 pub module
 
 import ./src/layout
+import ./src/measures
 import ./src/problem
 import ./src/report
 import ./src/seeding
+import ./src/swaps
 import ./src/task { Task }
 
 pub type Edge = problem.Edge
@@ -18,15 +20,17 @@ pub type Refusal = problem.Refusal
 pub type Placement = report.Placement
 pub type Hub = report.Hub
 pub type Trip = layout.Trip
-pub type Worst = report.Worst
+pub type Worst = measures.Worst
+pub type Swap = swaps.Swap
 
 // Chooses sites for new hubs. The same problem and goal always give the same placement.
 pub fn place(problem: Problem, goal: Goal) -> Placement fails Refusal {
   task = Task(problem, goal)
-  layout = match goal {
+  var layout = match goal {
     :shortest_worst(count) | :shortest_total(count) => seeding.farthest_first(task, count)
     :cover_within(_) => seeding.greedy_cover(task)
   }
 
-  report.describe(task, layout)
+  accepted = swaps.improve(task, edit layout)
+  report.describe(task, layout, accepted)
 }

@@ -33,6 +33,12 @@ pub fn Probe.catchment(
   @visits
 }
 
+// All the nodes in range of a node, nearest first.
+pub fn Probe.around(edit self, network: Network, node: Int, range: Int) -> edit [Visit] {
+  @search(network, node, visit => visit.distance <= range)
+  @visits
+}
+
 // Dijkstra's algorithm, over just the nodes that pass the test.
 fn Probe.search(edit self, network: Network, start: Int, matters: fn(Visit) -> Bool) {
   for visit in @visits { @distances[visit.node] = unvisited }

@@ -1,6 +1,8 @@
 // What a caller gets back.
 
 import ./layout { Layout, Trip }
+import ./measures { Worst, objective, total_trip, worst_served }
+import ./swaps { Swap }
 import ./task { Task, within }
 
 pub data Placement {
@@ -14,6 +16,10 @@ pub data Placement {
   worst: Worst?,
   // The sum of demand times distance, over the nodes that are served.
   total_trip: Int,
+  // What the goal makes small: the worst trip, the total trip, or the number of new hubs.
+  objective: Int,
+  // The swaps that led here from the first layout, in order.
+  swaps: List<Swap>,
 }
 
 pub data Hub {
@@ -23,8 +29,6 @@ pub data Hub {
   users: List<Int>,
   demand: Int,
 }
-
-pub data Worst { node: Int, distance: Int }
 
 // The nodes that were chosen for new hubs, in order.
 pub fn Placement.new_sites(self) -> List<Int> {
@@ -41,7 +45,7 @@ pub fn Placement.unserved(self) -> List<Int> {
   nodes
 }
 
-pub fn describe(task: Task, layout: Layout) -> Placement {
+pub fn describe(task: Task, layout: Layout, take swaps: List<Swap>) -> Placement {
   trips = layout.choices.map(choices => within(choices.nearest, task.goal.range()))
   backups = layout.choices.map(choices => within(choices.second, task.goal.range()))
 
@@ -59,6 +63,8 @@ pub fn describe(task: Task, layout: Layout) -> Placement {
     backups,
     worst: worst_served(task, layout),
     total_trip: total_trip(task, layout),
+    objective: objective(task, layout),
+    swaps,
   }
 }
 
@@ -70,25 +76,4 @@ fn users_by_node(trips: [Trip?]) -> List<List<Int>> {
   }
 
   users
-}
-
-// A tie goes to the lower node.
-pub fn worst_served(task: Task, layout: Layout) -> Worst? {
-  var worst: Worst? = none
-  for node, demand in task.demand {
-    trip = task.trip(layout, node) else continue
-    is_worse = worst is none or (worst is some(known) and trip.distance > known.distance)
-    if demand > 0 and is_worse { worst = Worst { node, distance: trip.distance } }
-  }
-
-  worst
-}
-
-pub fn total_trip(task: Task, layout: Layout) -> Int {
-  var total = 0
-  for node, demand in task.demand {
-    if task.trip(layout, node) is some(trip) { total += demand * trip.distance }
-  }
-
-  total
 }

@@ -3,7 +3,7 @@ import ./problem { Goal, Problem }
 
 fn described(problem: Problem, goal: Goal, hubs: [Int]) -> Placement {
   task = Task(problem, goal)
-  describe(task, Layout(task.network, hubs))
+  describe(task, Layout(task.network, hubs), [])
 }
 
 test "a report says who uses each hub, and how far they go" {

@@ -29,6 +29,8 @@ fn expect_rules(problem: Problem, goal: Goal) {
   expect_allowed_hubs(model, goal, placement)
   expect_nearest_trips(model, goal, hubs, placement)
   expect_true_figures(model, goal, hubs, placement)
+  expect_improving_swaps(model, goal, hubs, placement)
+  expect_no_swap_left(model, goal, hubs, placement)
 }
 
 // Whether the goal's count is too few to serve everyone, and `needed` is the least that can.
@@ -68,6 +70,7 @@ fn expect_nearest_trips(model: Model, goal: Goal, hubs: [Int], placement: Placem
 }
 
 fn expect_true_figures(model: Model, goal: Goal, hubs: [Int], placement: Placement) {
+  expect placement.objective == model.objective(goal, hubs)
   expect placement.total_trip == model.total(goal, hubs)
 
   longest = model.worst(goal, hubs)
@@ -77,4 +80,39 @@ fn expect_true_figures(model: Model, goal: Goal, hubs: [Int], placement: Placeme
 
   expect placement.worst?.node == worst
   expect (placement.worst?.distance else 0) == longest
+}
+
+// Undoes the swaps one at a time, and measures each layout on the way.
+fn expect_improving_swaps(model: Model, goal: Goal, last_hubs: [Int], placement: Placement) {
+  var hubs = copy last_hubs
+  for swap in reverse placement.swaps {
+    expect swap.after == model.objective(goal, hubs) and swap.after < swap.before
+    expect swap.closed.all(hub => not model.problem.existing.has(hub))
+
+    hubs = hubs.filter(hub => swap.opened != hub) + swap.closed
+    expect swap.before == model.objective(goal, hubs) and model.serves_all(goal, hubs)
+  }
+}
+
+fn expect_no_swap_left(model: Model, goal: Goal, hubs: [Int], placement: Placement) {
+  for closed in placement.new_sites() {
+    for site in model.permitted() {
+      swapped = hubs.filter(hub => hub != closed and hub != site) + [site]
+      if goal is not :cover_within(_) and model.serves_all(goal, swapped) {
+        expect model.objective(goal, swapped) >= placement.objective
+      }
+    }
+  }
+}
+
+test "the worst trip is at most three times the best that's possible" {
+  count = each(1, 2, 3)
+  goal: Goal = :shortest_worst(count)
+  for seed in 0..100 {
+    model = Model(tangle(seed))
+    placement = place(model.problem, goal) catch :too_few_hubs(_) { continue }
+    for hubs in model.layouts(count) {
+      if model.serves_all(goal, hubs) { expect placement.objective <= 3 * model.worst(goal, hubs) }
+    }
+  }
 }

@@ -65,6 +65,14 @@ pub fn Model.worst(self, goal: Goal, hubs: [Int]) -> Int {
   customers.map(node => @distance(goal, hubs, node)).max() else 0
 }
 
+pub fn Model.objective(self, goal: Goal, hubs: [Int]) -> Int {
+  match goal {
+    :shortest_worst(_) => @worst(goal, hubs)
+    :shortest_total(_) => @total(goal, hubs)
+    :cover_within(_) => hubs.count(hub => not @problem.existing.has(hub))
+  }
+}
+
 // An unserved node travels nowhere.
 fn Model.distance(self, goal: Goal, hubs: [Int], node: Int) -> Int {
   if @usable(goal, hubs, node).first() is some((distance, _)) { distance } else { 0 }

@@ -1,0 +1,91 @@
+// Improves a layout by swaps, until none that it knows of would help.
+//
+// A forecast only proposes a swap. `try_swap` alone changes the layout, after measuring the result.
+
+import ./forecast { Forecast, Spare }
+import ./layout { Layout }
+import ./measures { objective, worst_served }
+import ./probe { Probe }
+import ./task { Task }
+
+// `before` and `after` are values of the objective.
+pub data Swap { opened: Int?, closed: List<Int>, before: Int, after: Int }
+
+// Returns the swaps that it made, in order.
+pub fn improve(task: Task, edit layout: Layout) -> List<Swap> {
+  var swaps = List<Swap>(), probe = Probe(task.demand.size), resume_at = 0
+  loop {
+    found = match task.goal {
+      :shortest_worst(_) => shorten_worst(task, edit layout, edit probe)
+      :shortest_total(_) => shorten_total(task, edit layout, edit probe, resume_at)
+      :cover_within(_) => none
+    }
+
+    swap = found else return swaps
+    resume_at = swap.opened else resume_at
+    swaps.push(swap)
+  }
+}
+
+fn shorten_total(task: Task, edit layout: Layout, edit probe: Probe, resume_at: Int) -> Swap? {
+  forecast = Forecast(task, layout, task.goal.range())
+  for site in vacant_sites(task, layout, resume_at) {
+    spare = cheapest(spares_with(task, layout, forecast, edit probe, site)) else continue
+    if spare.change >= 0 { continue }
+    if try_swap(task, edit layout, site, [spare.hub]) is some(swap) { return swap }
+  }
+
+  none
+}
+
+// Of the swaps that shorten the worst trip, makes the one that leaves the least total. That keeps
+// hubs central, where taking the first one found gets stuck with a worst trip up to 30% longer.
+fn shorten_worst(task: Task, edit layout: Layout, edit probe: Probe) -> Swap? {
+  worst = try worst_served(task, layout)
+  range = worst.distance - 1
+  forecast = Forecast(task, layout, range)
+
+  // Only a site that's in range of the worst-served node can help.
+  nearby = Set.of(probe.around(task.network, worst.node, range).map(visit => visit.node))
+  offers = task.sites.filter(site => nearby.has(site)).filter_map(site => {
+    spares = spares_with(task, layout, forecast, edit probe, site)
+    (site, try cheapest(spares))
+  })
+
+  (site, spare) = try offers.min_by(((_, spare)) => spare.change)
+  try_swap(task, edit layout, site, [spare.hub])
+}
+
+fn cheapest(spares: [Spare]) -> Spare? { spares.min_by(spare => spare.change) }
+
+// The sites that have no hub, from `first` on and then round again. Starting over after each swap
+// would keep trying the sites that have just failed.
+fn vacant_sites(task: Task, layout: Layout, first: Int) -> List<Int> {
+  vacant = task.sites.filter(site => not layout.hubs.has(site))
+  vacant.filter(site => site >= first) + vacant.filter(site => site < first)
+}
+
+// The new hubs that could each close if this site opened.
+fn spares_with(
+  task: Task,
+  layout: Layout,
+  forecast: Forecast,
+  edit probe: Probe,
+  site: Int,
+) -> List<Spare> {
+  catchment = probe.catchment(task.network, layout, site, forecast.range)
+  forecast.spares(task, layout, catchment).filter(spare => not task.existing.has(spare.hub))
+}
+
+// Makes the swap only if everyone is still served, and the objective is strictly smaller.
+fn try_swap(task: Task, edit layout: Layout, opened: Int?, closed: [Int]) -> Swap? {
+  var trial = copy layout
+  if opened is some(site) { trial.open(task.network, site) }
+  for hub in closed { trial.close(task.network, hub) }
+
+  before = objective(task, layout)
+  after = objective(task, trial)
+  if after >= before or not task.is_met_by(trial) { return none }
+  layout = trial
+  Swap { opened, closed, before, after }
+}

@@ -1,0 +1,32 @@
+import ../tests/samples { road }
+import ./problem { Goal, Problem }
+
+fn swaps_from(problem: Problem, goal: Goal, hubs: [Int]) -> List<Swap> {
+  task = Task(problem, goal)
+  var layout = Layout(task.network, hubs)
+  improve(task, edit layout)
+}
+
+test "the total draws a hub to the demand, and the worst trip to the middle" {
+  problem = Problem { ..road([5, 5]), demand: [1, 1, 9] }
+  expect swaps_from(problem, :shortest_total(1), [1])
+    == [Swap { opened: 2, closed: [1], before: 50, after: 15 }]
+  expect swaps_from(problem, :shortest_worst(1), [2])
+    == [Swap { opened: 1, closed: [2], before: 10, after: 5 }]
+}
+
+test "a swap that only ties isn't made" {
+  goal: Goal = each(:shortest_worst(1), :shortest_total(1))
+  expect swaps_from(road([5]), goal, [each(0, 1)]).is_empty()
+}
+
+test "an existing hub stays, however badly it's placed" {
+  goal: Goal = each(:shortest_worst(0), :shortest_total(0))
+  expect swaps_from(Problem { ..road([9, 1, 1]), existing: [0] }, goal, [0]).is_empty()
+}
+
+test "an island doesn't lose its only hub, however little demand it has" {
+  problem = Problem { ..road([50]), demand: [99, 99, 1] }
+  goal: Goal = each(:shortest_worst(2), :shortest_total(2))
+  expect swaps_from(problem, goal, [0, 2]).is_empty()
+}
