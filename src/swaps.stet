@@ -18,7 +18,7 @@ pub fn improve(task: Task, edit layout: Layout) -> List<Swap> {
     found = match task.goal {
       :shortest_worst(_) => shorten_worst(task, edit layout, edit probe)
       :shortest_total(_) => shorten_total(task, edit layout, edit probe, resume_at)
-      :cover_within(_) => none
+      :cover_within(_) => save_a_hub(task, edit layout, edit probe, resume_at)
     }
 
     swap = found else return swaps
@@ -58,6 +58,27 @@ fn shorten_worst(task: Task, edit layout: Layout, edit probe: Probe) -> Swap? {
 
 fn cheapest(spares: [Spare]) -> Spare? { spares.min_by(spare => spare.change) }
 
+// Closes a hub that isn't needed, or else replaces two hubs with one.
+fn save_a_hub(task: Task, edit layout: Layout, edit probe: Probe, resume_at: Int) -> Swap? {
+  forecast = Forecast(task, layout, task.goal.range())
+  if cheapest(movable(task, forecast.spares(task, layout, []))) is some(spare) {
+    return try_swap(task, edit layout, none, [spare.hub])
+  }
+
+  for site in vacant_sites(task, layout, resume_at) {
+    // Two hubs that could each close may not both be able to, if they back each other up.
+    spares = spares_with(task, layout, forecast, edit probe, site)
+    for at, first in spares {
+      for second in spares[at + 1..] {
+        pair = [first.hub, second.hub]
+        if try_swap(task, edit layout, site, pair) is some(swap) { return swap }
+      }
+    }
+  }
+
+  none
+}
+
 // The sites that have no hub, from `first` on and then round again. Starting over after each swap
 // would keep trying the sites that have just failed.
 fn vacant_sites(task: Task, layout: Layout, first: Int) -> List<Int> {
@@ -74,7 +95,11 @@ fn spares_with(
   site: Int,
 ) -> List<Spare> {
   catchment = probe.catchment(task.network, layout, site, forecast.range)
-  forecast.spares(task, layout, catchment).filter(spare => not task.existing.has(spare.hub))
+  movable(task, forecast.spares(task, layout, catchment))
+}
+
+fn movable(task: Task, spares: [Spare]) -> List<Spare> {
+  spares.filter(spare => not task.existing.has(spare.hub))
 }
 
 // Makes the swap only if everyone is still served, and the objective is strictly smaller.

@@ -1,5 +1,5 @@
 import ../tests/samples { road }
-import ./problem { Goal, Problem }
+import ./problem { Edge, Goal, Problem }
 
 fn swaps_from(problem: Problem, goal: Goal, hubs: [Int]) -> List<Swap> {
   task = Task(problem, goal)
@@ -29,4 +29,22 @@ test "an island doesn't lose its only hub, however little demand it has" {
   problem = Problem { ..road([50]), demand: [99, 99, 1] }
   goal: Goal = each(:shortest_worst(2), :shortest_total(2))
   expect swaps_from(problem, goal, [0, 2]).is_empty()
+}
+
+test "covering closes a new hub that isn't needed, and never an existing one" {
+  problem = Problem { ..road([1, 1]), existing: [0, 1] }
+  expect swaps_from(problem, :cover_within(1), [0, 1, 2])
+    == [Swap { opened: none, closed: [2], before: 1, after: 0 }]
+}
+
+test "covering replaces two hubs with one" {
+  expect swaps_from(road([1, 1]), :cover_within(1), [0, 2])
+    == [Swap { opened: 1, closed: [0, 2], before: 2, after: 1 }]
+}
+
+test "two hubs don't both close if a node has only them" {
+  // Node 0 could replace either of the hubs 1 and 2, but doesn't reach node 3.
+  edges = [(0, 1), (0, 2), (1, 3), (2, 3)].map(((from, to)) => Edge { from, to, length: 1 })
+  problem = Problem { demand: [1, 1, 1, 1], edges }
+  expect swaps_from(problem, :cover_within(1), [1, 2]).is_empty()
 }

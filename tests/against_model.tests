@@ -95,11 +95,15 @@ fn expect_improving_swaps(model: Model, goal: Goal, last_hubs: [Int], placement:
 }
 
 fn expect_no_swap_left(model: Model, goal: Goal, hubs: [Int], placement: Placement) {
-  for closed in placement.new_sites() {
-    for site in model.permitted() {
-      swapped = hubs.filter(hub => hub != closed and hub != site) + [site]
-      if goal is not :cover_within(_) and model.serves_all(goal, swapped) {
-        expect model.objective(goal, swapped) >= placement.objective
+  // Covering may close two hubs at once. Since the site may be open already, this tries closing a
+  // hub and opening nothing too.
+  for first in placement.new_sites() {
+    seconds: List<Int> = if goal is :cover_within(_) { placement.new_sites() } else { [first] }
+    for second in seconds {
+      for site in model.permitted() {
+        swapped = hubs.filter(hub => hub != first and hub != second and hub != site) + [site]
+        is_better = model.objective(goal, swapped) < placement.objective
+        expect not (is_better and model.serves_all(goal, swapped))
       }
     }
   }
