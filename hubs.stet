@@ -19,6 +19,7 @@ pub type Refusal = problem.Refusal
 
 pub type Placement = report.Placement
 pub type Hub = report.Hub
+pub type Loss = report.Loss
 pub type Trip = layout.Trip
 pub type Worst = measures.Worst
 pub type Swap = swaps.Swap

@@ -28,6 +28,17 @@ pub data Hub {
   // The nodes that it serves, in order, and their total demand.
   users: List<Int>,
   demand: Int,
+  loss: Loss,
+}
+
+// What would happen if just this hub were lost, and its users went to their backups.
+pub data Loss {
+  // The users that have no backup, in order. They aren't counted in the two figures below.
+  stranded: List<Int>,
+  // How much farther the other users would go, as a sum of demand times distance.
+  extra_trip: Int,
+  // The worst trip in the whole network afterward, or 0 if nobody with demand would be served.
+  worst_trip: Int,
 }
 
 // The nodes that were chosen for new hubs, in order.
@@ -50,11 +61,25 @@ pub fn describe(task: Task, layout: Layout, take swaps: List<Swap>) -> Placement
   backups = layout.choices.map(choices => within(choices.second, task.goal.range()))
 
   users = users_by_node(trips)
-  hubs = layout.hubs.keys().sorted().map(node => Hub {
+  nodes = layout.hubs.keys().sorted()
+
+  // Whichever hub is lost, the longest trip to any other is to one of these two.
+  longest = nodes.map(hub => Trip { hub, distance: longest_trip(task.demand, trips, users[hub]) })
+  leaders = longest.sorted_by(trip => -trip.distance).first_items(2)
+
+  hubs = nodes.map(node => Hub {
     node,
     is_existing: task.existing.has(node),
     users: users[node],
     demand: users[node].sum(user => task.demand[user]),
+    loss: Loss {
+      stranded: users[node].filter(user => backups[user] is none),
+      extra_trip: users[node].sum(user => task.demand[user] * detour(trips[user], backups[user])),
+      worst_trip: max(
+        longest_trip(task.demand, backups, users[node]),
+        leaders.first_where(trip => trip.hub != node)?.distance else 0,
+      ),
+    },
   })
 
   Placement {
@@ -66,6 +91,16 @@ pub fn describe(task: Task, layout: Layout, take swaps: List<Swap>) -> Placement
     objective: objective(task, layout),
     swaps,
   }
+}
+
+// The longest of these nodes' trips that anyone makes, or 0 if there is none.
+fn longest_trip(demand: [Int], trips: [Trip?], nodes: [Int]) -> Int {
+  nodes.filter(node => demand[node] > 0).filter_map(node => trips[node]?.distance).max() else 0
+}
+
+// A stranded node makes no detour.
+fn detour(trip: Trip?, backup: Trip?) -> Int {
+  if trip is some(usual) and backup is some(longer) { longer.distance - usual.distance } else { 0 }
 }
 
 // Item n lists the nodes whose trips end at node n.

@@ -28,3 +28,10 @@ test "a hub that's out of range serves nobody, and is nobody's backup" {
   expect placement.backups == [none, Trip { hub: 2, distance: 3 }, none, none]
   expect placement.worst == Worst { node: 1, distance: 3 }
 }
+
+test "losing a hub sends its users to their backups, and strands those without one" {
+  problem = Problem { ..road([3, 1, 4, 2]), demand: [1, 1, 10, 1, 1] }
+  placement = described(problem, :cover_within(4), [1, 3])
+  expect placement.hubs[0].loss == Loss { stranded: [0, 1], extra_trip: 10 * 3, worst_trip: 4 }
+  expect placement.hubs[1].loss == Loss { stranded: [3, 4], extra_trip: 0, worst_trip: 3 }
+}

@@ -1,6 +1,6 @@
 // Checks whole placements against the plain model, on many small networks.
 
-import hubs { Goal, Placement, Problem, Trip, place }
+import hubs { Goal, Loss, Placement, Problem, Trip, place }
 import ./plain { Model }
 import ./samples { tangle }
 
@@ -29,6 +29,7 @@ fn expect_rules(problem: Problem, goal: Goal) {
   expect_allowed_hubs(model, goal, placement)
   expect_nearest_trips(model, goal, hubs, placement)
   expect_true_figures(model, goal, hubs, placement)
+  expect_true_losses(model, goal, hubs, placement)
   expect_improving_swaps(model, goal, hubs, placement)
   expect_no_swap_left(model, goal, hubs, placement)
 }
@@ -80,6 +81,21 @@ fn expect_true_figures(model: Model, goal: Goal, hubs: [Int], placement: Placeme
 
   expect placement.worst?.node == worst
   expect (placement.worst?.distance else 0) == longest
+}
+
+// Takes each hub away, and measures everything again.
+fn expect_true_losses(model: Model, goal: Goal, hubs: [Int], placement: Placement) {
+  for hub in placement.hubs {
+    rest = hubs.filter(other => other != hub.node)
+    stranded = model.nodes().filter(node => {
+      model.usable(goal, rest, node).is_empty() and not model.usable(goal, hubs, node).is_empty()
+    })
+
+    // The total also falls, by the trips that the stranded no longer make.
+    given_up = stranded.sum(node => model.problem.demand[node] * model.distance(goal, hubs, node))
+    extra_trip = model.total(goal, rest) + given_up - model.total(goal, hubs)
+    expect hub.loss == Loss { stranded, extra_trip, worst_trip: model.worst(goal, rest) }
+  }
 }
 
 // Undoes the swaps one at a time, and measures each layout on the way.

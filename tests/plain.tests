@@ -74,7 +74,7 @@ pub fn Model.objective(self, goal: Goal, hubs: [Int]) -> Int {
 }
 
 // An unserved node travels nowhere.
-fn Model.distance(self, goal: Goal, hubs: [Int], node: Int) -> Int {
+pub fn Model.distance(self, goal: Goal, hubs: [Int], node: Int) -> Int {
   if @usable(goal, hubs, node).first() is some((distance, _)) { distance } else { 0 }
 }
 
