@@ -64,17 +64,16 @@ pub fn Layout.open(edit self, network: Network, hub: Int) {
 pub fn Layout.close(edit self, network: Network, hub: Int) {
   @hubs.swap_remove(hub)
 
-  var bereft = List<Int>()
+  // A node that loses a choice hears of the next one from its neighbors.
+  var neighbors = Set<Int>()
   for node in 0..@choices.size {
-    if @choices[node].forget(hub) { bereft.push(node) }
+    if @choices[node].forget(hub) {
+      for link in network.links[node] { neighbors.add(link.to) }
+    }
   }
 
-  // A node that lost a choice hears of the next one from its neighbors.
   var queue = Heap<Notice>()
-  for node in bereft {
-    for link in network.links[node] { repeat_choices(@choices[link.to], link.to, edit queue) }
-  }
-
+  for node in neighbors { repeat_choices(@choices[node], node, edit queue) }
   @settle(network, queue)
 }
 

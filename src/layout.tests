@@ -1,6 +1,7 @@
 import random
 import ../tests/plain { Model }
 import ../tests/samples { road, tangle }
+import ./problem { Edge }
 
 fn expect_exact(layout: Layout, model: Model) {
   for node, choices in layout.choices {
@@ -37,4 +38,13 @@ test "the two nearest hubs stay right as hubs open and close" {
       if layout.hubs.has(node) { layout.close(network, node) } else { layout.open(network, node) }
     }
   }
+}
+
+test "closing a hub is quick at a node with very many neighbors" {
+  size = 50_000
+  spokes = List.filled_by(size - 1, at => Edge { from: 0, to: at + 1, length: 1 })
+  network = Network(size, spokes)
+  var layout = Layout(network, [1, 2, 3])
+  layout.close(network, 1)
+  expect layout.choices[size - 1].second == Trip { hub: 3, distance: 2 }
 }
