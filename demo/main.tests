@@ -1,0 +1,13 @@
+import system { FakeLog, FakeStdout }
+
+test "the demo prints a plan for each goal" {
+  var stdout = FakeStdout.new()
+  code = with Console = edit stdout, Log = FakeLog.new() { main() }
+  printed = stdout.out.utf8_lossy()
+
+  expect code == 0
+  expect printed.contains("Shortest total: build at market, abbey\n")
+  expect printed.contains("Shortest worst trip: build at abbey, lodge\n")
+  expect printed.contains("Within 15 minutes: build at bridge, quarry, lodge\n")
+  expect printed.ends_with("  out of reach: island\n")
+}
