@@ -16,3 +16,8 @@ test "with no sites and no hubs, everyone is unserved" {
 test "a bad problem is refused" {
   expect place(Problem { ..road([1]), existing: [2] }, any_goal()) fails :no_such_node(2)
 }
+
+test "any input at all is either placed or refused" (problem: Problem, goal: Goal) {
+  placement = place(problem, goal) catch _ { return }
+  expect placement.trips.size == problem.demand.size
+}

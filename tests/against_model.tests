@@ -1,6 +1,6 @@
 // Checks whole placements against the plain model, on many small networks.
 
-import hubs { Goal, Loss, Placement, Problem, Trip, place }
+import hubs { Edge, Goal, Loss, Placement, Problem, Trip, place }
 import ./plain { Model }
 import ./samples { tangle }
 
@@ -135,4 +135,42 @@ test "the worst trip is at most three times the best that's possible" {
       if model.serves_all(goal, hubs) { expect placement.objective <= 3 * model.worst(goal, hubs) }
     }
   }
+}
+
+// Scales a problem up until its totals are nearly the largest that are accepted.
+fn enlarged(problem: Problem) -> Problem {
+  length_scale = 1_000_000_000 / max(problem.edges.sum(edge => edge.length), 1)
+  demand_scale = 1_000_000_000 / max(problem.demand.sum(), 1)
+  Problem {
+    ..problem,
+    edges: problem.edges.map(edge => Edge { ..edge, length: edge.length * length_scale }),
+    demand: problem.demand.map(amount => amount * demand_scale),
+  }
+}
+
+test "nothing overflows with the largest numbers that are accepted" {
+  goal: Goal =
+    each(:shortest_worst(2), :shortest_total(2), :cover_within(each(1 << 26, Int.max_value())))
+  for seed in 0..100 { expect_rules(enlarged(tangle(seed)), goal) }
+}
+
+type Node = Int where 0 <= it < 6
+type Small = Int where 0 <= it <= 9
+
+test "placements on generated networks keep every rule" (
+  demand: [Small; 6],
+  roads: List<(Node, Node, Small)>,
+  sites: List<Node>,
+  existing: List<Node>,
+  amount: Small,
+) {
+  problem = Problem {
+    demand: demand.map(it => Int(it)),
+    edges: roads.map(((from, to, length)) => Edge { from, to, length }),
+    sites: :only(sites.map(site => Int(site))),
+    existing: existing.first_items(2).map(hub => Int(hub)),
+  }
+
+  goals: List<Goal> = [:shortest_worst(amount), :shortest_total(amount), :cover_within(amount)]
+  for goal in goals { expect_rules(problem, goal) }
 }
