@@ -3,7 +3,12 @@
 // It's Dijkstra's algorithm with two labels for each node. Opening or closing a hub only searches
 // the part of the network that changes, so no table of all distances is ever needed.
 
-import ./network { Network }
+part proofs/layout
+
+import ./network {
+  Hops, Link, Network, empty_route, has_link, has_route, has_route_of, longer_route,
+}
+import ./problem { Edge }
 
 pub data Trip { hub: Int, distance: Int }
 
@@ -19,6 +24,13 @@ fn Choices.has(self, trip: Trip) -> Bool { @nearest == trip or @second == trip }
 
 // Keeps the trip if it's one of the best two that go to different hubs, and says whether it did.
 fn Choices.offer(edit self, trip: Trip) -> Bool {
+  proved require @is_ordered()
+  claim @is_ordered() and @allows_for(trip.hub, trip.distance) and @is_no_worse_than(old self)
+  claim if result { @holds(trip) } else { self == old self }
+  claim every other: Trip {
+    if @holds(other) { other == trip or (old self).holds(other) }
+  }
+
   if @nearest is some(nearest) {
     if not trip.is_before(nearest) {
       if trip.hub == nearest.hub { return false }
@@ -36,6 +48,9 @@ fn Choices.offer(edit self, trip: Trip) -> Bool {
 
 // Drops the trip to a hub, and says whether there was one.
 fn Choices.forget(edit self, hub: Int) -> Bool {
+  claim self == (old self).without(hub)
+  claim result or self == old self
+
   if @nearest?.hub == hub { @nearest = @second } else if @second?.hub != hub { return false }
 
   @second = none
@@ -47,58 +62,175 @@ data Notice { node: Int, trip: Trip }
 
 fn is_sooner(a: Notice, b: Notice) -> Bool { a.trip.is_before(b.trip) }
 
-// Every call has to be given the network that the layout was made for.
 pub type Layout { pub readonly hubs: Set<Int>, pub readonly choices: List<Choices> }
 
 pub fn Layout.new(network: Network, hubs: [Int]) -> Layout {
+  claim result.is_settled(network)
+  claim identical(result.hubs, Set.of(hubs))
+
   var layout = Layout { hubs: Set.of(hubs), choices: List.filled(network.links.size, Choices {}) }
   layout.settle(network, Heap())
   layout
 }
 
 pub fn Layout.open(edit self, network: Network, hub: Int) {
+  proved require @is_settled(network)
+  claim @is_settled(network)
+  claim every node: Int { @hubs.has(node) == (node == hub or (old @hubs).has(node)) }
+  claim @hubs.size == old @hubs.size + Int(not (old @hubs).has(hub))
+
   @hubs.add(hub)
   @settle(network, Heap())
 }
 
 pub fn Layout.close(edit self, network: Network, hub: Int) {
+  proved require @is_settled(network)
+  claim @is_settled(network)
+  claim every node: Int { @hubs.has(node) == (node != hub and (old @hubs).has(node)) }
+  claim @hubs.size == old @hubs.size - Int((old @hubs).has(hub))
+
   @hubs.swap_remove(hub)
-
-  // A node that loses a choice hears of the next one from its neighbors.
-  var neighbors = Set<Int>()
-  for node in 0..@choices.size {
-    if @choices[node].forget(hub) {
-      for link in network.links[node] { neighbors.add(link.to) }
-    }
-  }
-
-  var queue = Heap<Notice>()
-  for node in neighbors { repeat_choices(@choices[node], node, edit queue) }
+  queue = forget_everywhere(edit @choices, network, hub)
   @settle(network, queue)
 }
 
+// Drops every trip to a hub. A node that loses one will hear of the next from its neighbors, so
+// this returns their choices as notices.
+fn forget_everywhere(edit choices: [Choices], network: Network, hub: Int) -> Heap<Notice> {
+  proved require is_spreading(network, choices, [], none)
+  claim is_spreading(network, choices, result.items(), none)
+  claim every node in 0..choices.size { choices[node] == (old choices)[node].without(hub) }
+
+  spec before = choices
+  var neighbors = Set<Int>()
+  for node in 0..choices.size {
+    invariant choices.size == before.size
+    invariant every done in 0..node { choices[done] == before[done].without(hub) }
+    invariant every later in node..before.size { choices[later] == before[later] }
+    invariant every done in 0..node {
+      choices[done] == before[done] or every link in network.links[done] { neighbors.has(link.to) }
+    }
+
+    if choices[node].forget(hub) { add_ends(edit neighbors, network.links[node]) }
+  }
+
+  var queue = Heap<Notice>()
+  for node in neighbors {
+    invariant every done in 0..choices.size {
+      if neighbors.has(done) and not _rest.has(done) {
+        is_queued(choices[done], done, queue.items())
+      }
+    }
+
+    repeat_choices(choices[node], node, edit queue)
+  }
+
+  proof closing_leaves_notices(network, before, choices, hub, neighbors, queue.items())
+  queue
+}
+
+fn add_ends(edit nodes: Set<Int>, links: [Link]) {
+  claim every link in links { nodes.has(link.to) }
+  claim every node: Int {
+    if (old nodes).has(node) { nodes.has(node) }
+  }
+
+  for link in links { nodes.add(link.to) }
+}
+
 fn repeat_choices(choices: Choices, node: Int, edit queue: Heap<Notice>) {
+  claim is_queued(choices, node, queue.items())
+  claim every notice in (old queue).items() { queue.items().has(notice) }
+
   if choices.nearest is some(trip) { queue.push(Notice { node, trip }, is_sooner) }
   if choices.second is some(trip) { queue.push(Notice { node, trip }, is_sooner) }
 }
 
 // Passes trips along the links until no node learns of a better one.
 fn Layout.settle(edit self, network: Network, take queue: Heap<Notice>) {
+  proved require are_true(network, @hubs, @choices),
+    is_spreading(network, @choices, queue.items(), none)
+  claim @is_settled(network) and identical(@hubs, old @hubs)
+
   // Where edges have no length, a hub may only now have become a choice of its own node.
   for hub in @hubs {
+    invariant are_true(network, @hubs, @choices)
+      and is_spreading(network, @choices, queue.items(), none)
+    invariant every done in @hubs { _rest.has(done) or is_at_home(@choices, done) }
+
+    proof empty_route(network.edges, hub)
     tell(edit @choices, hub, Trip { hub, distance: 0 }, edit queue)
   }
 
   while queue.pop(is_sooner) is some(notice) {
-    Notice { node, trip } = notice
-    if not @choices[node].has(trip) { continue }  // A better trip has replaced it.
-    for link in network.links[node] {
-      onward = Trip { hub: trip.hub, distance: trip.distance + link.length }
-      tell(edit @choices, link.to, onward, edit queue)
-    }
+    invariant are_true(network, @hubs, @choices)
+      and is_spreading(network, @choices, queue.items(), none)
+    invariant every hub in @hubs { is_at_home(@choices, hub) }
+    invariant identical(@hubs, old @hubs)
+
+    prove is_spreading(network, @choices, queue.items(), notice)
+
+    // If the node no longer has this trip, a better one has replaced it.
+    if @choices[notice.node].has(notice.trip) { @pass_on(network, notice, edit queue) }
+  }
+}
+
+fn Layout.pass_on(edit self, network: Network, notice: Notice, edit queue: Heap<Notice>) {
+  proved require 0 <= notice.node < @choices.size, @choices[notice.node].holds(notice.trip)
+  proved require are_true(network, @hubs, @choices),
+    is_spreading(network, @choices, queue.items(), notice)
+  claim are_true(network, @hubs, @choices) and is_spreading(network, @choices, queue.items(), none)
+  claim identical(@hubs, old @hubs) and only_improved(old @choices, @choices)
+
+  Notice { node, trip } = notice
+  for at, link in network.links[node] {
+    invariant are_true(network, @hubs, @choices)
+      and is_spreading(network, @choices, queue.items(), notice)
+    invariant only_improved(old @choices, @choices)
+    invariant every i in 0..at { has_crossed(@choices, trip, network.links[node][i]) }
+
+    proof longer_route(network.edges, trip.hub, node, trip.distance, link)
+    onward = Trip { hub: trip.hub, distance: trip.distance + link.length }
+    tell(edit @choices, link.to, onward, edit queue)
   }
 }
 
 fn tell(edit choices: [Choices], node: Int, trip: Trip, edit queue: Heap<Notice>) {
+  proved require every own in choices { own.is_ordered() }
+  claim is_told(old choices, choices, Notice { node, trip }, (old queue).items(), queue.items())
+
   if choices[node].offer(trip) { queue.push(Notice { node, trip }, is_sooner) }
+}
+
+// Whether these are the two nearest hubs of a node, by the shortest routes along the edges.
+pub spec fn Choices.are_nearest(self, edges: [Edge], hubs: Set<Int>, node: Int) -> Bool {
+  @is_ordered() and @are_real(edges, hubs, node) and every hub in hubs {
+    every length: Int {
+      if has_route(edges, hub, node, length) { @allows_for(hub, length) }
+    }
+  }
+}
+
+// The nearest comes first, and the two are different hubs.
+pub spec fn Choices.is_ordered(self) -> Bool {
+  if @second is some(second) {
+    @nearest is some(nearest) and nearest.hub != second.hub and nearest.distance <= second.distance
+  }
+}
+
+pub spec fn Choices.are_real(self, edges: [Edge], hubs: Set<Int>, node: Int) -> Bool {
+  (if @nearest is some(trip) { trip.is_real(edges, hubs, node) })
+    and (if @second is some(trip) { trip.is_real(edges, hubs, node) })
+}
+
+// The trip goes to an open hub, and some route is just that long.
+pub spec fn Trip.is_real(self, edges: [Edge], hubs: Set<Int>, node: Int) -> Bool {
+  hubs.has(@hub) and has_route(edges, @hub, node, @distance)
+}
+
+// A route of this length to this hub would be no shorter than the choice that it competes with.
+pub spec fn Choices.allows_for(self, hub: Int, length: Int) -> Bool {
+  @nearest is some(nearest)
+    and nearest.distance <= length
+    and (nearest.hub == hub or (@second is some(second) and second.distance <= length))
 }
