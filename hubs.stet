@@ -3,10 +3,11 @@
 
 pub module
 
-import ./src/layout
+import ./src/layout { choices_are_nearest }
 import ./src/measures
 import ./src/problem
 import ./src/report
+import ./src/rules
 import ./src/seeding
 import ./src/swaps
 import ./src/task { Task }
@@ -26,6 +27,12 @@ pub type Swap = swaps.Swap
 
 // Chooses sites for new hubs. The same problem and goal always give the same placement.
 pub fn place(problem: Problem, goal: Goal) -> Placement fails Refusal {
+  claim if succeeds { rules.assigns_nearest(problem, goal, result) }
+  claim if succeeds { rules.keeps_existing_hubs(problem, result) }
+  claim if succeeds { rules.uses_permitted_sites(problem, result) }
+  claim if succeeds { rules.keeps_to_count(problem, goal, result) }
+  claim if succeeds { rules.serves_all_in_reach(problem, goal, result) }
+
   task = Task(problem, goal)
   var layout = match goal {
     :shortest_worst(count) | :shortest_total(count) => seeding.farthest_first(task, count)
@@ -33,5 +40,6 @@ pub fn place(problem: Problem, goal: Goal) -> Placement fails Refusal {
   }
 
   accepted = swaps.improve(task, edit layout)
+  proof choices_are_nearest(layout, task.network)
   report.describe(task, layout, accepted)
 }

@@ -24,6 +24,8 @@ pub type Forecast {
 }
 
 pub fn Forecast.new(task: Task, layout: Layout, range: Int) -> Forecast {
+  claim result.is_about(layout)
+
   var closings = layout.hubs.map(hub => Closing { hub }), too_far = 0
   var positions = List<Int?>.filled(task.demand.size, none)
   for at, closing in closings { positions[closing.hub] = at }
@@ -47,6 +49,10 @@ pub fn Forecast.new(task: Task, layout: Layout, range: Int) -> Forecast {
 // The hubs that could each close once a site had opened, and leave every trip in range.
 // `catchment` is that site's, for this range. Pass an empty one to open nothing.
 pub fn Forecast.spares(self, task: Task, layout: Layout, catchment: [Visit]) -> List<Spare> {
+  claim if @is_about(layout) {
+    every spare in result { layout.hubs.has(spare.hub) }
+  }
+
   var closings = copy @closings, too_far = @too_far, saving = 0
   for visit in catchment {
     if not task.must_serve(visit.node) { continue }
@@ -78,3 +84,7 @@ fn nearest_trip(layout: Layout, node: Int) -> Trip {
 }
 
 fn position(positions: [Int?], hub: Int) -> Int { positions[hub] else panic("the hub is open") }
+
+pub spec fn Forecast.is_about(self, layout: Layout) -> Bool {
+  every closing in @closings { layout.hubs.has(closing.hub) }
+}

@@ -1,5 +1,7 @@
 // What a caller asks for, and why it may be refused.
 
+import ./network { has_route }
+
 // An edge can be traveled in either direction.
 pub data Edge { from: Int, to: Int, length: Int }
 
@@ -82,5 +84,33 @@ fn Goal.amount(self) -> Int {
   match self {
     :shortest_worst(count) | :shortest_total(count) => count
     :cover_within(range) => range
+  }
+}
+
+// Claims use the definitions below.
+
+pub spec fn Goal.allows(self, length: Int) -> Bool {
+  if self is :cover_within(range) { length <= range } else { true }
+}
+
+pub spec fn Problem.permits(self, node: Int) -> Bool {
+  match @sites {
+    :anywhere => 0 <= node < @demand.size
+    :only(sites) => sites.has(node)
+  }
+}
+
+pub spec fn Problem.may_have_hub(self, node: Int) -> Bool { @permits(node) or @existing.has(node) }
+
+// Covering is for every node. The other goals are for nodes that have demand.
+pub spec fn Problem.counts(self, goal: Goal, node: Int) -> Bool {
+  0 <= node < @demand.size and (goal is :cover_within(_) or @demand[node] > 0)
+}
+
+pub spec fn Problem.is_out_of_reach(self, goal: Goal, node: Int) -> Bool {
+  every site: Int {
+    every length: Int {
+      if @may_have_hub(site) and has_route(@edges, site, node, length) { not goal.allows(length) }
+    }
   }
 }

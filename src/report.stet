@@ -57,6 +57,8 @@ pub fn Placement.unserved(self) -> List<Int> {
 }
 
 pub fn describe(task: Task, layout: Layout, take swaps: List<Swap>) -> Placement {
+  claim describes(result, task, layout)
+
   trips = layout.choices.map(choices => within(choices.nearest, task.goal.range()))
   backups = layout.choices.map(choices => within(choices.second, task.goal.range()))
 
@@ -111,4 +113,22 @@ fn users_by_node(trips: [Trip?]) -> List<List<Int>> {
   }
 
   users
+}
+
+pub spec fn Placement.has_hub(self, node: Int) -> Bool {
+  any hub in @hubs { hub.node == node }
+}
+
+pub spec fn describes(placement: Placement, task: Task, layout: Layout) -> Bool {
+  placement.hubs.size == layout.hubs.size
+    and (every node in layout.hubs { placement.has_hub(node) })
+    and (every hub in placement.hubs {
+      layout.hubs.has(hub.node) and hub.is_existing == task.existing.has(hub.node)
+    })
+    and placement.trips.size == layout.choices.size
+    and placement.backups.size == layout.choices.size
+    and every node, choices in layout.choices {
+      placement.trips[node] == task.allowed(choices.nearest)
+        and placement.backups[node] == task.allowed(choices.second)
+    }
 }

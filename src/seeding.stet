@@ -8,10 +8,15 @@ import ./task { Task }
 // Opens the site that's nearest to whoever is worst off, up to `count` times. It stops early if no
 // site would shorten anyone's trip.
 pub fn farthest_first(task: Task, count: Int) -> Layout fails Refusal {
+  claim if succeeds { task.allows(result) and task.serves_all(result) }
+  claim if succeeds { result.hubs.size <= task.existing.size + count }
+
   var layout = Layout(task.network, task.existing.keys())
 
   // It goes past the count only to find out how many hubs it takes to reach everyone.
   while task.new_hub_count(layout) < count or not task.is_met_by(layout) {
+    invariant task.allows(layout)
+
     site = site_for_farthest(task, layout) else break
     layout.open(task.network, site)
   }
@@ -23,6 +28,12 @@ pub fn farthest_first(task: Task, count: Int) -> Layout fails Refusal {
 
 // The best site for the farthest node whose trip could be shorter. A node with no hub is farthest.
 fn site_for_farthest(task: Task, layout: Layout) -> Int? {
+  claim if result is some(site) {
+    task.sites.has(site) or task.existing.has(site)
+  } else {
+    task.serves_all(layout)
+  }
+
   var site: Int? = none, farthest = 0
   for node, best in task.ideal {
     ideal = best else continue
@@ -44,9 +55,13 @@ fn is_better(a: Bid, b: Bid) -> Bool { a.gain > b.gain or (a.gain == b.gain and 
 
 // Opens the site that reaches the most waiting nodes, until none is waiting.
 pub fn greedy_cover(task: Task) -> Layout {
+  claim task.allows(result) and task.serves_all(result)
+
   var layout = Layout(task.network, task.existing.keys()), probe = Probe(task.demand.size)
   var bids = Heap.of(task.sites.map(site => Bid { site, gain: Int.max_value() }), is_better)
   while not task.is_met_by(layout) {
+    invariant task.allows(layout) and every bid in bids.items() { task.sites.has(bid.site) }
+
     site = best_bidder(task, layout, edit bids, edit probe)
     layout.open(task.network, site)
   }
@@ -56,7 +71,12 @@ pub fn greedy_cover(task: Task) -> Layout {
 
 // Counts the best bid again until one turns out to be current, and removes that one.
 fn best_bidder(task: Task, layout: Layout, edit bids: Heap<Bid>, edit probe: Probe) -> Int {
+  proved require every bid in bids.items() { task.sites.has(bid.site) }
+  claim task.sites.has(result) and every bid in bids.items() { task.sites.has(bid.site) }
+
   loop {
+    invariant every bid in bids.items() { task.sites.has(bid.site) }
+
     bid = bids.pop(is_better) else panic("a waiting node has a site in range")
     visits = probe.catchment(task.network, layout, bid.site, task.goal.range())
     gain = visits.count(visit => task.is_waiting(layout, visit.node))

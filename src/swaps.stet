@@ -13,8 +13,15 @@ pub data Swap { opened: Int?, closed: List<Int>, before: Int, after: Int }
 
 // Returns the swaps that it made, in order.
 pub fn improve(task: Task, edit layout: Layout) -> List<Swap> {
+  proved require task.allows(layout), task.serves_all(layout)
+  claim task.allows(layout) and task.serves_all(layout) and layout.hubs.size <= old layout.hubs.size
+
   var swaps = List<Swap>(), probe = Probe(task.demand.size), resume_at = 0
   loop {
+    invariant task.allows(layout)
+      and task.serves_all(layout)
+      and layout.hubs.size <= old layout.hubs.size
+
     found = match task.goal {
       :shortest_worst(_) => shorten_worst(task, edit layout, edit probe)
       :shortest_total(_) => shorten_total(task, edit layout, edit probe, resume_at)
@@ -28,8 +35,13 @@ pub fn improve(task: Task, edit layout: Layout) -> List<Swap> {
 }
 
 fn shorten_total(task: Task, edit layout: Layout, edit probe: Probe, resume_at: Int) -> Swap? {
+  proved require task.allows(layout)
+  claim is_step(task, old layout, layout, result)
+
   forecast = Forecast(task, layout, task.goal.range())
   for site in vacant_sites(task, layout, resume_at) {
+    invariant identical(layout, old layout)
+
     spare = cheapest(spares_with(task, layout, forecast, edit probe, site)) else continue
     if spare.change >= 0 { continue }
     if try_swap(task, edit layout, site, [spare.hub]) is some(swap) { return swap }
@@ -41,6 +53,9 @@ fn shorten_total(task: Task, edit layout: Layout, edit probe: Probe, resume_at: 
 // Of the swaps that shorten the worst trip, makes the one that leaves the least total. That keeps
 // hubs central, where taking the first one found gets stuck with a worst trip up to 30% longer.
 fn shorten_worst(task: Task, edit layout: Layout, edit probe: Probe) -> Swap? {
+  proved require task.allows(layout)
+  claim is_step(task, old layout, layout, result)
+
   worst = try worst_served(task, layout)
   range = worst.distance - 1
   forecast = Forecast(task, layout, range)
@@ -60,16 +75,25 @@ fn cheapest(spares: [Spare]) -> Spare? { spares.min_by(spare => spare.change) }
 
 // Closes a hub that isn't needed, or else replaces two hubs with one.
 fn save_a_hub(task: Task, edit layout: Layout, edit probe: Probe, resume_at: Int) -> Swap? {
+  proved require task.allows(layout)
+  claim is_step(task, old layout, layout, result)
+
   forecast = Forecast(task, layout, task.goal.range())
   if cheapest(movable(task, forecast.spares(task, layout, []))) is some(spare) {
     return try_swap(task, edit layout, none, [spare.hub])
   }
 
   for site in vacant_sites(task, layout, resume_at) {
+    invariant identical(layout, old layout)
+
     // Two hubs that could each close may not both be able to, if they back each other up.
     spares = spares_with(task, layout, forecast, edit probe, site)
     for at, first in spares {
+      invariant identical(layout, old layout)
+
       for second in spares[at + 1..] {
+        invariant identical(layout, old layout)
+
         pair = [first.hub, second.hub]
         if try_swap(task, edit layout, site, pair) is some(swap) { return swap }
       }
@@ -82,6 +106,8 @@ fn save_a_hub(task: Task, edit layout: Layout, edit probe: Probe, resume_at: Int
 // The sites that have no hub, from `first` on and then round again. Starting over after each swap
 // would keep trying the sites that have just failed.
 fn vacant_sites(task: Task, layout: Layout, first: Int) -> List<Int> {
+  claim every site in result { task.sites.has(site) }
+
   vacant = task.sites.filter(site => not layout.hubs.has(site))
   vacant.filter(site => site >= first) + vacant.filter(site => site < first)
 }
@@ -94,6 +120,9 @@ fn spares_with(
   edit probe: Probe,
   site: Int,
 ) -> List<Spare> {
+  proved require forecast.is_about(layout)
+  claim every spare in result { is_movable(task, layout, spare.hub) }
+
   catchment = probe.catchment(task.network, layout, site, forecast.range)
   movable(task, forecast.spares(task, layout, catchment))
 }
@@ -104,13 +133,36 @@ fn movable(task: Task, spares: [Spare]) -> List<Spare> {
 
 // Makes the swap only if everyone is still served, and the objective is strictly smaller.
 fn try_swap(task: Task, edit layout: Layout, opened: Int?, closed: [Int]) -> Swap? {
+  proved require task.allows(layout), if opened is some(site) { task.sites.has(site) }
+  proved require closed.size > 0, every hub in closed { is_movable(task, layout, hub) }
+  claim is_step(task, old layout, layout, result)
+
   var trial = copy layout
   if opened is some(site) { trial.open(task.network, site) }
-  for hub in closed { trial.close(task.network, hub) }
+  for at, hub in closed {
+    invariant task.allows(trial)
+    invariant if at == 0 {
+      trial.hubs.has(closed[0]) and trial.hubs.size <= layout.hubs.size + 1
+    } else {
+      trial.hubs.size <= layout.hubs.size
+    }
+
+    trial.close(task.network, hub)
+  }
 
   before = objective(task, layout)
   after = objective(task, trial)
   if after >= before or not task.is_met_by(trial) { return none }
   layout = trial
   Swap { opened, closed, before, after }
+}
+
+spec fn is_movable(task: Task, layout: Layout, hub: Int) -> Bool {
+  layout.hubs.has(hub) and not task.existing.has(hub)
+}
+
+// Either nothing changed, or the swap led to a layout that keeps the rules.
+spec fn is_step(task: Task, before: Layout, after: Layout, swap: Swap?) -> Bool {
+  if swap is none { return identical(after, before) }
+  task.allows(after) and task.serves_all(after) and after.hubs.size <= before.hubs.size
 }

@@ -1,6 +1,6 @@
 // A problem that has been checked, with what every stage of the search needs to know about it.
 
-import ./layout { Layout, Trip }
+import ./layout { Layout, Trip, choices_are_nearest }
 import ./network { Network }
 import ./problem { Goal, Problem, Refusal }
 
@@ -14,8 +14,15 @@ pub type Task {
   // A node's trip if every site were open. It's none for a node that needn't or can't be served.
   pub readonly ideal: List<Trip?>,
 }
+  claim @network.links.size == @demand.size and @ideal.size == @demand.size
+  claim every site in @sites { not @existing.has(site) }
+  claim every best in @ideal {
+    if best is some(trip) { @sites.has(trip.hub) or @existing.has(trip.hub) }
+  }
 
 pub fn Task.new(problem: Problem, goal: Goal) -> Task fails Refusal {
+  claim if succeeds { result.is_for(problem, goal) }
+
   problem.check(goal)
 
   size = problem.demand.size
@@ -24,6 +31,7 @@ pub fn Task.new(problem: Problem, goal: Goal) -> Task fails Refusal {
   sites = free_sites(problem, existing)
 
   all_open = Layout(network, sites + problem.existing)
+  proof choices_are_nearest(all_open, network)
   ideal = List.filled_by(size, node => {
     is_wanted = goal is :cover_within(_) or problem.demand[node] > 0
     if is_wanted { within(all_open.choices[node].nearest, goal.range()) } else { none }
@@ -33,6 +41,10 @@ pub fn Task.new(problem: Problem, goal: Goal) -> Task fails Refusal {
 }
 
 fn free_sites(problem: Problem, existing: Set<Int>) -> List<Int> {
+  claim every node: Int {
+    result.has(node) == (problem.permits(node) and not existing.has(node))
+  }
+
   permitted = match problem.sites {
     :anywhere => List.filled_by(problem.demand.size, node => node)
     :only(sites) => Set.of(sites).keys().sorted()
@@ -59,6 +71,8 @@ pub fn Task.is_waiting(self, layout: Layout, node: Int) -> Bool {
 }
 
 pub fn Task.is_met_by(self, layout: Layout) -> Bool {
+  claim if result { @serves_all(layout) }
+
   for node in 0..@demand.size {
     if @is_waiting(layout, node) { return false }
   }
@@ -67,3 +81,35 @@ pub fn Task.is_met_by(self, layout: Layout) -> Bool {
 }
 
 pub fn Task.new_hub_count(self, layout: Layout) -> Int { layout.hubs.size - @existing.size }
+
+pub spec fn Task.is_for(self, problem: Problem, goal: Goal) -> Bool {
+  @goal == goal
+    and @network.edges == problem.edges
+    and @demand == problem.demand
+    and identical(@existing, Set.of(problem.existing))
+    and (every site in @sites { problem.permits(site) })
+    and every node, best in @ideal {
+      if best is none and problem.counts(goal, node) { problem.is_out_of_reach(goal, node) }
+    }
+}
+
+// The layout has all the existing hubs, and its others are on permitted sites.
+pub spec fn Task.allows(self, layout: Layout) -> Bool {
+  layout.is_settled(@network)
+    and (every hub in @existing { layout.hubs.has(hub) })
+    and every hub in layout.hubs { @existing.has(hub) or @sites.has(hub) }
+}
+
+pub spec fn Task.serves_all(self, layout: Layout) -> Bool {
+  every node, best in @ideal {
+    if best is not none {
+      node < layout.choices.size
+        and layout.choices[node].nearest is some(trip)
+        and @goal.allows(trip.distance)
+    }
+  }
+}
+
+pub spec fn Task.allowed(self, trip: Trip?) -> Trip? {
+  if trip is some(found) and @goal.allows(found.distance) { trip } else { none }
+}

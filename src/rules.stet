@@ -1,0 +1,69 @@
+// What `place` promises, in terms of only what a caller passes in and gets back.
+
+import ./layout { Trip }
+import ./network { has_route }
+import ./problem { Goal, Problem }
+import ./report { Placement }
+
+pub spec fn keeps_existing_hubs(problem: Problem, placement: Placement) -> Bool {
+  every node in problem.existing { placement.has_hub(node) }
+}
+
+pub spec fn uses_permitted_sites(problem: Problem, placement: Placement) -> Bool {
+  every hub in placement.hubs {
+    problem.may_have_hub(hub.node) and hub.is_existing == problem.existing.has(hub.node)
+  }
+}
+
+pub spec fn keeps_to_count(problem: Problem, goal: Goal, placement: Placement) -> Bool {
+  match goal {
+    :shortest_worst(count) | :shortest_total(count) =>
+      placement.hubs.size <= Set.of(problem.existing).size + count
+    :cover_within(_) => true
+  }
+}
+
+// Each node's trip is to its nearest hub, and its backup is to the nearest of the others.
+pub spec fn assigns_nearest(problem: Problem, goal: Goal, placement: Placement) -> Bool {
+  placement.trips.size == problem.demand.size
+    and placement.backups.size == problem.demand.size
+    and every node, trip in placement.trips {
+      is_nearest(problem, goal, placement, node, trip, none)
+        and is_nearest(problem, goal, placement, node, placement.backups[node], trip?.hub)
+    }
+}
+
+// The trip follows a real route to a hub in range, and no route to any hub is shorter. If there's
+// no trip, no hub is in range. One hub may be left out of this.
+pub spec fn is_nearest(
+  problem: Problem,
+  goal: Goal,
+  placement: Placement,
+  node: Int,
+  trip: Trip?,
+  left_out: Int?,
+) -> Bool {
+  is_real = if trip is some(found) {
+    placement.has_hub(found.hub)
+      and left_out != found.hub
+      and has_route(problem.edges, found.hub, node, found.distance)
+      and goal.allows(found.distance)
+  } else {
+    true
+  }
+
+  is_real and every hub in placement.hubs {
+    every length: Int {
+      if left_out != hub.node and has_route(problem.edges, hub.node, node, length) {
+        if trip is some(found) { found.distance <= length } else { not goal.allows(length) }
+      }
+    }
+  }
+}
+
+// A node that counts is unserved only if no permitted site or existing hub is in range.
+pub spec fn serves_all_in_reach(problem: Problem, goal: Goal, placement: Placement) -> Bool {
+  every node, trip in placement.trips {
+    if trip is none and problem.counts(goal, node) { problem.is_out_of_reach(goal, node) }
+  }
+}
