@@ -32,6 +32,8 @@ pub fn place(problem: Problem, goal: Goal) -> Placement fails Refusal {
   claim if succeeds { rules.uses_permitted_sites(problem, result) }
   claim if succeeds { rules.keeps_to_count(problem, goal, result) }
   claim if succeeds { rules.serves_all_in_reach(problem, goal, result) }
+  claim if succeeds { rules.has_true_figures(problem, goal, result) }
+  claim if succeeds { swaps.descend_to(result.swaps, result.objective) }
 
   task = Task(problem, goal)
   var layout = match goal {

@@ -1,6 +1,6 @@
 // How good a layout is.
 
-import ./layout { Layout }
+import ./layout { Layout, Trip }
 import ./task { Task }
 
 // The number that the goal makes small.
@@ -16,8 +16,12 @@ pub data Worst { node: Int, distance: Int }
 
 // A tie goes to the lower node.
 pub fn worst_served(task: Task, layout: Layout) -> Worst? {
+  claim is_worst(task.demand, task.trips(layout), task.demand.size, result)
+
   var worst: Worst? = none
   for node, demand in task.demand {
+    invariant is_worst(task.demand, task.trips(layout), node, worst)
+
     trip = task.trip(layout, node) else continue
     is_worse = worst is none or (worst is some(known) and trip.distance > known.distance)
     if demand > 0 and is_worse { worst = Worst { node, distance: trip.distance } }
@@ -27,10 +31,38 @@ pub fn worst_served(task: Task, layout: Layout) -> Worst? {
 }
 
 pub fn total_trip(task: Task, layout: Layout) -> Int {
+  claim result == travel(task.demand, task.trips(layout), task.demand.size)
+
   var total = 0
   for node, demand in task.demand {
+    invariant total == travel(task.demand, task.trips(layout), node)
+
     if task.trip(layout, node) is some(trip) { total += demand * trip.distance }
   }
 
   total
+}
+
+// Among the first `count` nodes, nobody who's served travels farther than the worst.
+pub spec fn is_worst(demand: [Int], trips: [Trip?], count: Int, worst: Worst?) -> Bool {
+  is_real = if worst is some(found) {
+    (demand.get(found.node) else 0) > 0 and trip_length(trips, found.node) == found.distance
+  } else {
+    true
+  }
+
+  is_real and every node in 0..count {
+    if (demand.get(node) else 0) > 0 and trip_length(trips, node) is some(length) {
+      worst is some(found) and length <= found.distance
+    }
+  }
+}
+
+// The sum of demand times distance, over the first `count` nodes.
+pub spec fn travel(demand: [Int], trips: [Trip?], count: Int) -> Int {
+  range_list(0, count).sum(node => (demand.get(node) else 0) * (trip_length(trips, node) else 0))
+}
+
+spec fn trip_length(trips: [Trip?], node: Int) -> Int? {
+  if 0 <= node < trips.size and trips[node] is some(trip) { trip.distance } else { none }
 }

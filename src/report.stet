@@ -1,7 +1,8 @@
 // What a caller gets back.
 
 import ./layout { Layout, Trip }
-import ./measures { Worst, objective, total_trip, worst_served }
+import ./measures { Worst, is_worst, objective, total_trip, travel, worst_served }
+import ./problem { Goal }
 import ./swaps { Swap }
 import ./task { Task, within }
 
@@ -58,6 +59,11 @@ pub fn Placement.unserved(self) -> List<Int> {
 
 pub fn describe(task: Task, layout: Layout, take swaps: List<Swap>) -> Placement {
   claim describes(result, task, layout)
+  claim result.trips == task.trips(layout) and result.swaps == old swaps
+  claim is_worst(task.demand, result.trips, task.demand.size, result.worst)
+  claim result.total_trip == travel(task.demand, result.trips, task.demand.size)
+  claim result.objective == objective(task, layout)
+  claim result.objective == result.figure_for(task.goal, task.existing.size)
 
   trips = layout.choices.map(choices => within(choices.nearest, task.goal.range()))
   backups = layout.choices.map(choices => within(choices.second, task.goal.range()))
@@ -117,6 +123,14 @@ fn users_by_node(trips: [Trip?]) -> List<List<Int>> {
 
 pub spec fn Placement.has_hub(self, node: Int) -> Bool {
   any hub in @hubs { hub.node == node }
+}
+
+pub spec fn Placement.figure_for(self, goal: Goal, existing_count: Int) -> Int {
+  match goal {
+    :shortest_worst(_) => @worst?.distance else 0
+    :shortest_total(_) => @total_trip
+    :cover_within(_) => @hubs.size - existing_count
+  }
 }
 
 pub spec fn describes(placement: Placement, task: Task, layout: Layout) -> Bool {

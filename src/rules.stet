@@ -1,6 +1,7 @@
 // What `place` promises, in terms of only what a caller passes in and gets back.
 
 import ./layout { Trip }
+import ./measures { is_worst, travel }
 import ./network { has_route }
 import ./problem { Goal, Problem }
 import ./report { Placement }
@@ -66,4 +67,10 @@ pub spec fn serves_all_in_reach(problem: Problem, goal: Goal, placement: Placeme
   every node, trip in placement.trips {
     if trip is none and problem.counts(goal, node) { problem.is_out_of_reach(goal, node) }
   }
+}
+
+pub spec fn has_true_figures(problem: Problem, goal: Goal, placement: Placement) -> Bool {
+  is_worst(problem.demand, placement.trips, problem.demand.size, placement.worst)
+    and placement.total_trip == travel(problem.demand, placement.trips, problem.demand.size)
+    and placement.objective == placement.figure_for(goal, Set.of(problem.existing).size)
 }

@@ -15,12 +15,14 @@ pub data Swap { opened: Int?, closed: List<Int>, before: Int, after: Int }
 pub fn improve(task: Task, edit layout: Layout) -> List<Swap> {
   proved require task.allows(layout), task.serves_all(layout)
   claim task.allows(layout) and task.serves_all(layout) and layout.hubs.size <= old layout.hubs.size
+  claim descend_to(result, objective(task, layout))
 
   var swaps = List<Swap>(), probe = Probe(task.demand.size), resume_at = 0
   loop {
     invariant task.allows(layout)
       and task.serves_all(layout)
       and layout.hubs.size <= old layout.hubs.size
+    invariant descend_to(swaps, objective(task, layout))
 
     found = match task.goal {
       :shortest_worst(_) => shorten_worst(task, edit layout, edit probe)
@@ -37,6 +39,9 @@ pub fn improve(task: Task, edit layout: Layout) -> List<Swap> {
 fn shorten_total(task: Task, edit layout: Layout, edit probe: Probe, resume_at: Int) -> Swap? {
   proved require task.allows(layout)
   claim is_step(task, old layout, layout, result)
+  claim if result is some(swap) {
+    swap.improves(objective(task, old layout), objective(task, layout))
+  }
 
   forecast = Forecast(task, layout, task.goal.range())
   for site in vacant_sites(task, layout, resume_at) {
@@ -55,6 +60,9 @@ fn shorten_total(task: Task, edit layout: Layout, edit probe: Probe, resume_at: 
 fn shorten_worst(task: Task, edit layout: Layout, edit probe: Probe) -> Swap? {
   proved require task.allows(layout)
   claim is_step(task, old layout, layout, result)
+  claim if result is some(swap) {
+    swap.improves(objective(task, old layout), objective(task, layout))
+  }
 
   worst = try worst_served(task, layout)
   range = worst.distance - 1
@@ -77,6 +85,9 @@ fn cheapest(spares: [Spare]) -> Spare? { spares.min_by(spare => spare.change) }
 fn save_a_hub(task: Task, edit layout: Layout, edit probe: Probe, resume_at: Int) -> Swap? {
   proved require task.allows(layout)
   claim is_step(task, old layout, layout, result)
+  claim if result is some(swap) {
+    swap.improves(objective(task, old layout), objective(task, layout))
+  }
 
   forecast = Forecast(task, layout, task.goal.range())
   if cheapest(movable(task, forecast.spares(task, layout, []))) is some(spare) {
@@ -136,6 +147,9 @@ fn try_swap(task: Task, edit layout: Layout, opened: Int?, closed: [Int]) -> Swa
   proved require task.allows(layout), if opened is some(site) { task.sites.has(site) }
   proved require closed.size > 0, every hub in closed { is_movable(task, layout, hub) }
   claim is_step(task, old layout, layout, result)
+  claim if result is some(swap) {
+    swap.improves(objective(task, old layout), objective(task, layout))
+  }
 
   var trial = copy layout
   if opened is some(site) { trial.open(task.network, site) }
@@ -165,4 +179,17 @@ spec fn is_movable(task: Task, layout: Layout, hub: Int) -> Bool {
 spec fn is_step(task: Task, before: Layout, after: Layout, swap: Swap?) -> Bool {
   if swap is none { return identical(after, before) }
   task.allows(after) and task.serves_all(after) and after.hubs.size <= before.hubs.size
+}
+
+spec fn Swap.improves(self, from: Int, to: Int) -> Bool {
+  @before == from and @after == to and to < from
+}
+
+// Each swap lowers the objective from where the one before left it, and the last leaves it at
+// `end`.
+pub spec fn descend_to(swaps: [Swap], end: Int) -> Bool {
+  every at, swap in swaps {
+    swap.after < swap.before
+      and swap.after == if at + 1 < swaps.size { swaps[at + 1].before } else { end }
+  }
 }

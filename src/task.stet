@@ -113,3 +113,7 @@ pub spec fn Task.serves_all(self, layout: Layout) -> Bool {
 pub spec fn Task.allowed(self, trip: Trip?) -> Trip? {
   if trip is some(found) and @goal.allows(found.distance) { trip } else { none }
 }
+
+pub spec fn Task.trips(self, layout: Layout) -> [Trip?] {
+  layout.choices.map(choices => @allowed(choices.nearest))
+}
