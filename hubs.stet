@@ -34,6 +34,10 @@ pub fn place(problem: Problem, goal: Goal) -> Placement fails Refusal {
   claim if succeeds { rules.serves_all_in_reach(problem, goal, result) }
   claim if succeeds { rules.has_true_figures(problem, goal, result) }
   claim if succeeds { swaps.descend_to(result.swaps, result.objective) }
+  claim if succeeds { problem.is_valid(goal) }
+  claim if problem.is_valid(goal) {
+    succeeds or (goal is not :cover_within(_) and fails :too_few_hubs(_))
+  }
 
   task = Task(problem, goal)
   var layout = match goal {

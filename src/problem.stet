@@ -52,6 +52,8 @@ const max_travel = 1_000_000_000_000_000_000
 
 // Fails with the first thing that's wrong.
 pub fn Problem.check(self, goal: Goal) fails Refusal {
+  claim succeeds == @is_valid(goal)
+
   for edge in @edges {
     @check_node(edge.from)
     @check_node(edge.to)
@@ -74,6 +76,8 @@ fn Problem.check_node(self, node: Int) fails Refusal {
 
 // Each total counts as at least 1, since the other has to fit by itself too.
 fn Problem.fits(self) -> Bool {
+  claim result == @is_small_enough()
+
   var length: i128 = 0, demand: i128 = 0
   for edge in @edges { length += edge.length }
   for amount in @demand { demand += amount }
@@ -88,6 +92,24 @@ fn Goal.amount(self) -> Int {
 }
 
 // Claims use the definitions below.
+
+pub spec fn Problem.is_valid(self, goal: Goal) -> Bool {
+  size = @demand.size
+  (every edge in @edges {
+    0 <= edge.from < size and 0 <= edge.to < size and edge.length >= 0
+  })
+    and (every amount in @demand { amount >= 0 })
+    and (every hub in @existing { 0 <= hub < size })
+    and (if @sites is :only(sites) {
+      every site in sites { 0 <= site < size }
+    })
+    and goal.amount() >= 0
+    and @is_small_enough()
+}
+
+pub spec fn Problem.is_small_enough(self) -> Bool {
+  max(@edges.sum(edge => edge.length), 1) * max(@demand.sum(), 1) <= max_travel
+}
 
 pub spec fn Goal.allows(self, length: Int) -> Bool {
   if self is :cover_within(range) { length <= range } else { true }

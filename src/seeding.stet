@@ -10,6 +10,7 @@ import ./task { Task }
 pub fn farthest_first(task: Task, count: Int) -> Layout fails Refusal {
   claim if succeeds { task.allows(result) and task.serves_all(result) }
   claim if succeeds { result.hubs.size <= task.existing.size + count }
+  claim succeeds or (fails :too_few_hubs(needed) and needed > count)
 
   var layout = Layout(task.network, task.existing.keys())
 
