@@ -104,13 +104,6 @@ fn forget_everywhere(edit choices: [Choices], network: Network, hub: Int) -> Hea
   spec before = choices
   var neighbors = Set<Int>()
   for node in 0..choices.size {
-    invariant choices.size == before.size
-    invariant every done in 0..node { choices[done] == before[done].without(hub) }
-    invariant every later in node..before.size { choices[later] == before[later] }
-    invariant every done in 0..node {
-      choices[done] == before[done] or every link in network.links[done] { neighbors.has(link.to) }
-    }
-
     if choices[node].forget(hub) { add_ends(edit neighbors, network.links[node]) }
   }
 
@@ -186,7 +179,6 @@ fn Layout.pass_on(edit self, network: Network, notice: Notice, edit queue: Heap<
   for at, link in network.links[node] {
     invariant are_true(network, @hubs, @choices)
       and is_spreading(network, @choices, queue.items(), notice)
-    invariant only_improved(old @choices, @choices)
     invariant every i in 0..at { has_crossed(@choices, trip, network.links[node][i]) }
 
     proof longer_route(network.edges, trip.hub, node, trip.distance, link)

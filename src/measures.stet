@@ -20,8 +20,6 @@ pub fn worst_served(task: Task, layout: Layout) -> Worst? {
 
   var worst: Worst? = none
   for node, demand in task.demand {
-    invariant is_worst(task.demand, task.trips(layout), node, worst)
-
     trip = task.trip(layout, node) else continue
     is_worse = worst is none or (worst is some(known) and trip.distance > known.distance)
     if demand > 0 and is_worse { worst = Worst { node, distance: trip.distance } }

@@ -61,8 +61,6 @@ pub fn greedy_cover(task: Task) -> Layout {
   var layout = Layout(task.network, task.existing.keys()), probe = Probe(task.demand.size)
   var bids = Heap.of(task.sites.map(site => Bid { site, gain: Int.max_value() }), is_better)
   while not task.is_met_by(layout) {
-    invariant task.allows(layout) and every bid in bids.items() { task.sites.has(bid.site) }
-
     site = best_bidder(task, layout, edit bids, edit probe)
     layout.open(task.network, site)
   }

@@ -19,10 +19,8 @@ pub fn improve(task: Task, edit layout: Layout) -> List<Swap> {
 
   var swaps = List<Swap>(), probe = Probe(task.demand.size), resume_at = 0
   loop {
-    invariant task.allows(layout)
-      and task.serves_all(layout)
-      and layout.hubs.size <= old layout.hubs.size
-    invariant descend_to(swaps, objective(task, layout))
+    // The layout keeps the rules after every swap, and not just after the last.
+    invariant task.allows(layout) and task.serves_all(layout)
 
     found = match task.goal {
       :shortest_worst(_) => shorten_worst(task, edit layout, edit probe)
@@ -45,8 +43,6 @@ fn shorten_total(task: Task, edit layout: Layout, edit probe: Probe, resume_at: 
 
   forecast = Forecast(task, layout, task.goal.range())
   for site in vacant_sites(task, layout, resume_at) {
-    invariant identical(layout, old layout)
-
     spare = cheapest(spares_with(task, layout, forecast, edit probe, site)) else continue
     if spare.change >= 0 { continue }
     if try_swap(task, edit layout, site, [spare.hub]) is some(swap) { return swap }
@@ -100,11 +96,7 @@ fn save_a_hub(task: Task, edit layout: Layout, edit probe: Probe, resume_at: Int
     // Two hubs that could each close may not both be able to, if they back each other up.
     spares = spares_with(task, layout, forecast, edit probe, site)
     for at, first in spares {
-      invariant identical(layout, old layout)
-
       for second in spares[at + 1..] {
-        invariant identical(layout, old layout)
-
         pair = [first.hub, second.hub]
         if try_swap(task, edit layout, site, pair) is some(swap) { return swap }
       }

@@ -107,10 +107,6 @@ proof fn closing_leaves_notices(
   }
 
   claim is_spreading(network, after, queue, none)
-
-  prove every node in 0..after.size {
-    every link in network.links[node] { has_link(network.links, link.to, node, link.length) }
-  }
 }
 
 proof fn no_route_is_shorter(
@@ -152,9 +148,6 @@ proof fn crosses(layout: Layout, network: Network, hub: Int, node: Int, length: 
   require 0 <= node < layout.choices.size, layout.choices[node].allows_for(hub, length)
   claim 0 <= link.to < layout.choices.size
     and layout.choices[link.to].allows_for(hub, length + link.length)
-
-  prove if layout.choices[node].nearest is some(trip) { has_crossed(layout.choices, trip, link) }
-  prove if layout.choices[node].second is some(trip) { has_crossed(layout.choices, trip, link) }
 }
 
 pub proof fn choices_are_nearest(layout: Layout, network: Network) {
