@@ -13,3 +13,11 @@
 4. Every accepted swap makes the objective strictly smaller, and leaves nobody without a hub.
 5. When covering, nobody who's served is out of range, and a node is unserved only if no permitted site or existing hub is in range.
 6. The figures that I'm given are true: the total, the worst-served node, and the cost of losing each hub.
+
+## Other rules
+- A node that's equally near two hubs goes to the one with the lower number. Across an edge of no length, that can take a hub's own node away from it.
+- Of several nodes that are equally badly served, `worst` names the lowest.
+- Loops, parallel edges and edges of no length are accepted. A site or an existing hub that's listed twice counts once.
+- An existing hub needn't be on a permitted site, and doesn't count toward the number of new hubs.
+- When covering, a hub that's out of range is no backup, so losing the only one in range strands a node.
+- With the other goals, a node without demand still gets a trip if a hub is connected to it, but no hub is opened or kept for it.

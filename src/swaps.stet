@@ -52,7 +52,7 @@ fn shorten_total(task: Task, edit layout: Layout, edit probe: Probe, resume_at: 
 }
 
 // Of the swaps that shorten the worst trip, makes the one that leaves the least total. That keeps
-// hubs central, where taking the first one found gets stuck with a worst trip up to 30% longer.
+// hubs central, where taking the first one found gets stuck with a worst trip up to a third longer.
 fn shorten_worst(task: Task, edit layout: Layout, edit probe: Probe) -> Swap? {
   proved require task.allows(layout)
   claim is_step(task, old layout, layout, result)
