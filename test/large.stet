@@ -1,7 +1,8 @@
 // Runs each goal on a grid of 10,000 nodes. Its streets are all one block long, so every distance
-// is known without a search.
+// is known without a search, and ties are everywhere.
 
 import hubs { Edge, Goal, Placement, Problem }
+import ./support/audit { Audit, Mismatch }
 
 const side = 100
 
@@ -32,6 +33,11 @@ fn main() -> u8 {
     placement = hubs.place(grid(), goal)
     if placement.trips.size != side * side or not is_everyone_at_nearest(placement) {
       Log.line("{goal}: a node isn't served by its nearest hub")
+      return 1
+    }
+
+    Audit(grid(), goal).check(placement) catch Mismatch(mismatch) {
+      Log.line("{goal}: something is wrong with {mismatch.what}")
       return 1
     }
   }
