@@ -44,13 +44,13 @@ pub fn total_trip(task: Task, layout: Layout) -> Int {
 // Among the first `count` nodes, nobody who's served travels farther than the worst.
 pub spec fn is_worst(demand: [Int], trips: [Trip?], count: Int, worst: Worst?) -> Bool {
   is_real = if worst is some(found) {
-    (demand.get(found.node) else 0) > 0 and trip_length(trips, found.node) == found.distance
+    demand_at(demand, found.node) > 0 and trip_length(trips, found.node) == found.distance
   } else {
     true
   }
 
   is_real and every node in 0..count {
-    if (demand.get(node) else 0) > 0 and trip_length(trips, node) is some(length) {
+    if demand_at(demand, node) > 0 and trip_length(trips, node) is some(length) {
       worst is some(found) and length <= found.distance
     }
   }
@@ -58,9 +58,13 @@ pub spec fn is_worst(demand: [Int], trips: [Trip?], count: Int, worst: Worst?) -
 
 // The sum of demand times distance, over the first `count` nodes.
 pub spec fn travel(demand: [Int], trips: [Trip?], count: Int) -> Int {
-  range_list(0, count).sum(node => (demand.get(node) else 0) * (trip_length(trips, node) else 0))
+  range_list(0, count).sum(node => demand_at(demand, node) * (trip_length(trips, node) else 0))
 }
 
-spec fn trip_length(trips: [Trip?], node: Int) -> Int? {
-  if 0 <= node < trips.size and trips[node] is some(trip) { trip.distance } else { none }
+spec fn trip_length(trips: [Trip?], node: Int) -> Int? { trip_at(trips, node)?.distance }
+
+pub spec fn trip_at(trips: [Trip?], node: Int) -> Trip? {
+  if 0 <= node < trips.size { trips[node] } else { none }
 }
+
+pub spec fn demand_at(demand: [Int], node: Int) -> Int { demand.get(node) else 0 }

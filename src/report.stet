@@ -1,7 +1,9 @@
 // What a caller gets back.
 
-import ./layout { Layout, Trip }
-import ./measures { Worst, is_worst, objective, total_trip, travel, worst_served }
+import ./layout { Layout, Trip, choices_are_nearest }
+import ./measures {
+  Worst, demand_at, is_worst, objective, total_trip, travel, trip_at, worst_served,
+}
 import ./problem { Goal }
 import ./swaps { Swap }
 import ./task { Task, within }
@@ -44,13 +46,21 @@ pub data Loss {
 
 // The nodes that were chosen for new hubs, in order.
 pub fn Placement.new_sites(self) -> List<Int> {
+  claim every node: Int {
+    result.has(node) == any hub in @hubs { hub.node == node and not hub.is_existing }
+  }
+
   @hubs.filter_map(hub => if hub.is_existing { none } else { hub.node })
 }
 
 // The nodes that have no hub, in order.
 pub fn Placement.unserved(self) -> List<Int> {
+  claim result == range_list(0, @trips.size).filter(node => trip_at(@trips, node) is none)
+
   var nodes = List<Int>()
   for node, trip in @trips {
+    invariant nodes == range_list(0, node).filter(done => trip_at(@trips, done) is none)
+
     if trip is none { nodes.push(node) }
   }
 
@@ -58,40 +68,22 @@ pub fn Placement.unserved(self) -> List<Int> {
 }
 
 pub fn describe(task: Task, layout: Layout, take swaps: List<Swap>) -> Placement {
+  proved require layout.is_settled(task.network)
   claim describes(result, task, layout)
   claim result.trips == task.trips(layout) and result.swaps == old swaps
   claim is_worst(task.demand, result.trips, task.demand.size, result.worst)
   claim result.total_trip == travel(task.demand, result.trips, task.demand.size)
   claim result.objective == objective(task, layout)
   claim result.objective == result.figure_for(task.goal, task.existing.size)
+  claim every hub in result.hubs { hub.is_true_to(task.demand, result.trips, result.backups) }
+  claim are_in_order(result.hubs)
 
+  proof choices_are_nearest(layout, task.network)
   trips = layout.choices.map(choices => within(choices.nearest, task.goal.range()))
   backups = layout.choices.map(choices => within(choices.second, task.goal.range()))
 
-  users = users_by_node(trips)
-  nodes = layout.hubs.keys().sorted()
-
-  // Whichever hub is lost, the longest trip to any other is to one of these two.
-  longest = nodes.map(hub => Trip { hub, distance: longest_trip(task.demand, trips, users[hub]) })
-  leaders = longest.sorted_by(trip => -trip.distance).first_items(2)
-
-  hubs = nodes.map(node => Hub {
-    node,
-    is_existing: task.existing.has(node),
-    users: users[node],
-    demand: users[node].sum(user => task.demand[user]),
-    loss: Loss {
-      stranded: users[node].filter(user => backups[user] is none),
-      extra_trip: users[node].sum(user => task.demand[user] * detour(trips[user], backups[user])),
-      worst_trip: max(
-        longest_trip(task.demand, backups, users[node]),
-        leaders.first_where(trip => trip.hub != node)?.distance else 0,
-      ),
-    },
-  })
-
   Placement {
-    hubs,
+    hubs: describe_hubs(task, layout.hubs.keys().sorted(), trips, backups),
     trips,
     backups,
     worst: worst_served(task, layout),
@@ -101,20 +93,127 @@ pub fn describe(task: Task, layout: Layout, take swaps: List<Swap>) -> Placement
   }
 }
 
+fn describe_hubs(task: Task, nodes: [Int], trips: [Trip?], backups: [Trip?]) -> List<Hub> {
+  proved require trips.size == task.demand.size, backups.size == trips.size
+  proved require nodes.all_distinct(node => node), every node in nodes { 0 <= node < trips.size }
+  proved require every trip in trips {
+    if trip is some(found) { nodes.has(found.hub) }
+  }
+
+  claim result.size == nodes.size and every at, hub in result {
+    hub.node == nodes[at] and hub.is_existing == task.existing.has(hub.node)
+  }
+
+  claim every hub in result { hub.is_true_to(task.demand, trips, backups) }
+
+  users = users_by_node(trips)
+  leaders = two_longest(task.demand, trips, nodes, users)
+  nodes.map(node => Hub {
+    node,
+    is_existing: task.existing.has(node),
+    users: users[node],
+    demand: users[node].sum(user => task.demand[user]),
+    loss: loss_of(task.demand, trips, backups, node, users[node], longest_elsewhere(leaders, node)),
+  })
+}
+
+// `elsewhere` is the longest trip to any other hub.
+fn loss_of(
+  demand: [Int],
+  trips: [Trip?],
+  backups: [Trip?],
+  hub: Int,
+  users: [Int],
+  elsewhere: Int,
+) -> Loss {
+  proved require trips.size == demand.size, backups.size == trips.size
+  proved require users == users_of(trips, hub), is_longest_elsewhere(demand, trips, hub, elsewhere)
+  claim result.is_true_to(demand, trips, backups, hub)
+
+  Loss {
+    stranded: users.filter(user => backups[user] is none),
+    extra_trip: extra_trip(demand, trips, backups, users),
+    worst_trip: max(longest_trip(demand, backups, users), elsewhere),
+  }
+}
+
+// Whichever hub is lost, the longest trip to any other is to one of these two.
+fn two_longest(demand: [Int], trips: [Trip?], hubs: [Int], users: [List<Int>]) -> List<Trip> {
+  proved require trips.size == demand.size, are_users(users, trips)
+  proved require hubs.all_distinct(hub => hub), every hub in hubs { 0 <= hub < trips.size }
+  proved require every trip in trips {
+    if trip is some(found) { hubs.has(found.hub) }
+  }
+
+  claim every lost: Int {
+    is_longest_elsewhere(demand, trips, lost, longest_elsewhere(result, lost))
+  }
+
+  longest = hubs.map(hub => Trip { hub, distance: longest_trip(demand, trips, users[hub]) })
+  prove every node in 0..trips.size {
+    if demand_at(demand, node) > 0 and trip_at(trips, node) is some(trip) {
+      any entry in longest { entry.hub == trip.hub and trip.distance <= entry.distance }
+    }
+  } by {
+    prove users[trips[node]?.hub else 0].has(node)
+  }
+
+  ranked = longest.sorted_by(trip => -trip.distance)
+  prove ranked.all_distinct(trip => trip.hub)
+  prove every lost: Int {
+    every entry in ranked {
+      entry.hub == lost or entry.distance <= longest_elsewhere(ranked.first_items(2), lost)
+    }
+  }
+
+  ranked.first_items(2)
+}
+
+fn longest_elsewhere(leaders: [Trip], lost: Int) -> Int {
+  leaders.first_where(trip => trip.hub != lost)?.distance else 0
+}
+
 // The longest of these nodes' trips that anyone makes, or 0 if there is none.
 fn longest_trip(demand: [Int], trips: [Trip?], nodes: [Int]) -> Int {
+  claim every node in nodes {
+    if demand_at(demand, node) > 0 and trip_at(trips, node) is some(trip) {
+      trip.distance <= result
+    }
+  }
+
+  claim result == 0 or any node in nodes {
+    demand_at(demand, node) > 0 and trip_at(trips, node)?.distance == result
+  }
+
   nodes.filter(node => demand[node] > 0).filter_map(node => trips[node]?.distance).max() else 0
 }
 
-// A stranded node makes no detour.
-fn detour(trip: Trip?, backup: Trip?) -> Int {
-  if trip is some(usual) and backup is some(longer) { longer.distance - usual.distance } else { 0 }
+// How much farther these nodes would go to their backups. A stranded node makes no detour.
+fn extra_trip(demand: [Int], trips: [Trip?], backups: [Trip?], nodes: [Int]) -> Int {
+  claim result == nodes.sum(node => detour(demand, trips, backups, node))
+
+  var total = 0
+  for at, node in nodes {
+    invariant total == nodes[..at].sum(done => detour(demand, trips, backups, done))
+
+    if trips[node] is some(usual) and backups[node] is some(longer) {
+      total += demand[node] * (longer.distance - usual.distance)
+    }
+  }
+
+  total
 }
 
 // Item n lists the nodes whose trips end at node n.
 fn users_by_node(trips: [Trip?]) -> List<List<Int>> {
+  claim are_users(result, trips)
+
   var users = List.filled(trips.size, List<Int>())
   for node, trip in trips {
+    invariant every hub in 0..users.size {
+      users[hub] == range_list(0, node).filter(done => trip_at(trips, done)?.hub == hub)
+    }
+
     if trip is some(found) { users[found.hub].push(node) }
   }
 
@@ -145,4 +244,68 @@ pub spec fn describes(placement: Placement, task: Task, layout: Layout) -> Bool 
       placement.trips[node] == task.allowed(choices.nearest)
         and placement.backups[node] == task.allowed(choices.second)
     }
+}
+
+pub spec fn are_in_order(hubs: [Hub]) -> Bool {
+  every at in 1..hubs.size { hubs[at - 1].node < hubs[at].node }
+}
+
+pub spec fn Hub.is_true_to(self, demand: [Int], trips: [Trip?], backups: [Trip?]) -> Bool {
+  @users == users_of(trips, @node)
+    and @demand == @users.sum(user => demand_at(demand, user))
+    and @loss.is_true_to(demand, trips, backups, @node)
+}
+
+pub spec fn users_of(trips: [Trip?], hub: Int) -> [Int] {
+  range_list(0, trips.size).filter(node => trip_at(trips, node)?.hub == hub)
+}
+
+pub spec fn Loss.is_true_to(
+  self,
+  demand: [Int],
+  trips: [Trip?],
+  backups: [Trip?],
+  lost: Int,
+) -> Bool {
+  users = users_of(trips, lost)
+  @stranded == users.filter(user => trip_at(backups, user) is none)
+    and @extra_trip == users.sum(user => detour(demand, trips, backups, user))
+    and (every node in 0..trips.size {
+      if demand_at(demand, node) > 0 and trip_without(trips, backups, lost, node) is some(trip) {
+        trip.distance <= @worst_trip
+      }
+    })
+    and (@worst_trip == 0 or any node in 0..trips.size {
+      demand_at(demand, node) > 0
+        and trip_without(trips, backups, lost, node)?.distance == @worst_trip
+    })
+}
+
+// The trip that a node would make if one hub were lost.
+pub spec fn trip_without(trips: [Trip?], backups: [Trip?], lost: Int, node: Int) -> Trip? {
+  if trip_at(trips, node)?.hub == lost { trip_at(backups, node) } else { trip_at(trips, node) }
+}
+
+spec fn detour(demand: [Int], trips: [Trip?], backups: [Trip?], node: Int) -> Int {
+  usual = trip_at(trips, node) else return 0
+  longer = trip_at(backups, node) else return 0
+  demand_at(demand, node) * (longer.distance - usual.distance)
+}
+
+spec fn are_users(users: [List<Int>], trips: [Trip?]) -> Bool {
+  users.size == trips.size and every hub in 0..users.size { users[hub] == users_of(trips, hub) }
+}
+
+spec fn is_longest_elsewhere(demand: [Int], trips: [Trip?], lost: Int, length: Int) -> Bool {
+  (every node in 0..trips.size {
+    if demand_at(demand, node) > 0 and trip_at(trips, node) is some(trip) and trip.hub != lost {
+      trip.distance <= length
+    }
+  })
+    and (length == 0 or any node in 0..trips.size {
+      demand_at(demand, node) > 0
+        and trip_at(trips, node) is some(trip)
+        and trip.hub != lost
+        and trip.distance == length
+    })
 }

@@ -4,7 +4,7 @@ import ./layout { Trip }
 import ./measures { is_worst, travel }
 import ./network { has_route }
 import ./problem { Goal, Problem }
-import ./report { Placement }
+import ./report { Placement, are_in_order, trip_without }
 
 pub spec fn keeps_existing_hubs(problem: Problem, placement: Placement) -> Bool {
   every node in problem.existing { placement.has_hub(node) }
@@ -73,4 +73,22 @@ pub spec fn has_true_figures(problem: Problem, goal: Goal, placement: Placement)
   is_worst(problem.demand, placement.trips, problem.demand.size, placement.worst)
     and placement.total_trip == travel(problem.demand, placement.trips, problem.demand.size)
     and placement.objective == placement.figure_for(goal, Set.of(problem.existing).size)
+}
+
+// Each hub is listed once, and its users, their demand and its loss follow from the trips.
+pub spec fn has_true_hubs(problem: Problem, placement: Placement) -> Bool {
+  are_in_order(placement.hubs) and every hub in placement.hubs {
+    hub.is_true_to(problem.demand, placement.trips, placement.backups)
+  }
+}
+
+// The trips that a hub's loss is worked out from are the ones that people would really make, since
+// each goes to the nearest of the hubs that would be left.
+pub spec fn foresees_losses(problem: Problem, goal: Goal, placement: Placement) -> Bool {
+  every lost in placement.hubs {
+    every node in 0..problem.demand.size {
+      trip = trip_without(placement.trips, placement.backups, lost.node, node)
+      is_nearest(problem, goal, placement, node, trip, lost.node)
+    }
+  }
 }
