@@ -3,7 +3,7 @@
 
 pub module
 
-import ./src/layout { choices_are_nearest }
+import ./src/layout
 import ./src/measures
 import ./src/problem
 import ./src/report
@@ -31,11 +31,12 @@ pub fn place(problem: Problem, goal: Goal) -> Placement fails Refusal {
   claim if succeeds { rules.keeps_existing_hubs(problem, result) }
   claim if succeeds { rules.uses_permitted_sites(problem, result) }
   claim if succeeds { rules.keeps_to_count(problem, goal, result) }
-  claim if succeeds { rules.serves_all_in_reach(problem, goal, result) }
+  claim if succeeds { rules.serves_all_in_reach(problem, goal, result.trips) }
   claim if succeeds { rules.has_true_figures(problem, goal, result) }
   claim if succeeds { rules.has_true_hubs(problem, result) }
   claim if succeeds { rules.foresees_losses(problem, goal, result) }
   claim if succeeds { swaps.descend_to(result.swaps, result.objective) }
+  claim if succeeds { rules.has_true_swaps(problem, goal, result) }
   claim if succeeds { problem.is_valid(goal) }
   claim if problem.is_valid(goal) {
     succeeds or (goal is not :cover_within(_) and fails :too_few_hubs(_))
@@ -48,6 +49,9 @@ pub fn place(problem: Problem, goal: Goal) -> Placement fails Refusal {
   }
 
   accepted = swaps.improve(task, edit layout)
-  proof choices_are_nearest(layout, task.network)
-  report.describe(task, layout, accepted)
+  placement = report.describe(task, layout, accepted)
+  proof rules.hubs_are_allowed(problem, goal, task, layout, placement)
+  proof rules.trips_are_nearest(problem, goal, task, layout, placement)
+  proof rules.swaps_are_true(problem, goal, task, layout, placement)
+  placement
 }

@@ -1,10 +1,13 @@
 // How good a layout is.
 
 import ./layout { Layout, Trip }
+import ./problem { Goal }
 import ./task { Task }
 
 // The number that the goal makes small.
 pub fn objective(task: Task, layout: Layout) -> Int {
+  claim is_score(task, layout, result)
+
   match task.goal {
     :shortest_worst(_) => worst_served(task, layout)?.distance else 0
     :shortest_total(_) => total_trip(task, layout)
@@ -39,6 +42,40 @@ pub fn total_trip(task: Task, layout: Layout) -> Int {
   }
 
   total
+}
+
+pub spec fn is_score(task: Task, layout: Layout, value: Int) -> Bool {
+  is_objective(
+    task.goal,
+    task.demand,
+    task.trips(layout),
+    layout.hubs.size - task.existing.size,
+    value,
+  )
+}
+
+// Whether this is the goal's objective, for these trips and this number of new hubs.
+pub spec fn is_objective(
+  goal: Goal,
+  demand: [Int],
+  trips: [Trip?],
+  new_hubs: Int,
+  value: Int,
+) -> Bool {
+  match goal {
+    :shortest_worst(_) => is_longest(demand, trips, value)
+    :shortest_total(_) => value == travel(demand, trips, demand.size)
+    :cover_within(_) => value == new_hubs
+  }
+}
+
+// No trip from a node that has demand is longer, and one is just this long, unless the length is 0.
+spec fn is_longest(demand: [Int], trips: [Trip?], length: Int) -> Bool {
+  (every node in 0..demand.size {
+    if demand[node] > 0 and trip_at(trips, node) is some(trip) { trip.distance <= length }
+  })
+    and (length == 0
+      or any node in 0..demand.size { demand[node] > 0 and trip_length(trips, node) == length })
 }
 
 // Among the first `count` nodes, nobody who's served travels farther than the worst.

@@ -122,6 +122,9 @@ pub spec fn Problem.permits(self, node: Int) -> Bool {
   }
 }
 
+// A hub that's listed twice counts once.
+pub spec fn Problem.existing_count(self) -> Int { SpecSet.of(@existing).size() }
+
 pub spec fn Problem.may_have_hub(self, node: Int) -> Bool { @permits(node) or @existing.has(node) }
 
 // Covering is for every node. The other goals are for nodes that have demand.

@@ -224,6 +224,8 @@ pub spec fn Placement.has_hub(self, node: Int) -> Bool {
   any hub in @hubs { hub.node == node }
 }
 
+pub spec fn Placement.hub_nodes(self) -> [Int] { @hubs.map(hub => hub.node) }
+
 pub spec fn Placement.figure_for(self, goal: Goal, existing_count: Int) -> Int {
   match goal {
     :shortest_worst(_) => @worst?.distance else 0

@@ -1,10 +1,14 @@
 // What `place` promises, in terms of only what a caller passes in and gets back.
 
-import ./layout { Trip }
-import ./measures { is_worst, travel }
+part proofs/rules
+
+import ./layout { Layout, Trip, choices_are_nearest }
+import ./measures { is_objective, is_worst, travel }
 import ./network { has_route }
 import ./problem { Goal, Problem }
-import ./report { Placement, are_in_order, trip_without }
+import ./report { Placement, are_in_order, describes, trip_without }
+import ./swaps { History, Swap, has_history, is_history }
+import ./task { Task }
 
 pub spec fn keeps_existing_hubs(problem: Problem, placement: Placement) -> Bool {
   every node in problem.existing { placement.has_hub(node) }
@@ -19,7 +23,7 @@ pub spec fn uses_permitted_sites(problem: Problem, placement: Placement) -> Bool
 pub spec fn keeps_to_count(problem: Problem, goal: Goal, placement: Placement) -> Bool {
   match goal {
     :shortest_worst(count) | :shortest_total(count) =>
-      placement.hubs.size <= Set.of(problem.existing).size + count
+      placement.hubs.size <= problem.existing_count() + count
     :cover_within(_) => true
   }
 }
@@ -29,8 +33,15 @@ pub spec fn assigns_nearest(problem: Problem, goal: Goal, placement: Placement) 
   placement.trips.size == problem.demand.size
     and placement.backups.size == problem.demand.size
     and every node, trip in placement.trips {
-      is_nearest(problem, goal, placement, node, trip, none)
-        and is_nearest(problem, goal, placement, node, placement.backups[node], trip?.hub)
+      is_nearest(problem, goal, placement.hub_nodes(), node, trip, none)
+        and is_nearest(
+          problem,
+          goal,
+          placement.hub_nodes(),
+          node,
+          placement.backups[node],
+          trip?.hub,
+        )
     }
 }
 
@@ -39,13 +50,13 @@ pub spec fn assigns_nearest(problem: Problem, goal: Goal, placement: Placement) 
 pub spec fn is_nearest(
   problem: Problem,
   goal: Goal,
-  placement: Placement,
+  hubs: [Int],
   node: Int,
   trip: Trip?,
   left_out: Int?,
 ) -> Bool {
   is_real = if trip is some(found) {
-    placement.has_hub(found.hub)
+    hubs.has(found.hub)
       and left_out != found.hub
       and has_route(problem.edges, found.hub, node, found.distance)
       and goal.allows(found.distance)
@@ -53,9 +64,9 @@ pub spec fn is_nearest(
     true
   }
 
-  is_real and every hub in placement.hubs {
+  is_real and every hub in hubs {
     every length: Int {
-      if left_out != hub.node and has_route(problem.edges, hub.node, node, length) {
+      if left_out != hub and has_route(problem.edges, hub, node, length) {
         if trip is some(found) { found.distance <= length } else { not goal.allows(length) }
       }
     }
@@ -63,8 +74,8 @@ pub spec fn is_nearest(
 }
 
 // A node that counts is unserved only if no permitted site or existing hub is in range.
-pub spec fn serves_all_in_reach(problem: Problem, goal: Goal, placement: Placement) -> Bool {
-  every node, trip in placement.trips {
+pub spec fn serves_all_in_reach(problem: Problem, goal: Goal, trips: [Trip?]) -> Bool {
+  every node, trip in trips {
     if trip is none and problem.counts(goal, node) { problem.is_out_of_reach(goal, node) }
   }
 }
@@ -72,7 +83,7 @@ pub spec fn serves_all_in_reach(problem: Problem, goal: Goal, placement: Placeme
 pub spec fn has_true_figures(problem: Problem, goal: Goal, placement: Placement) -> Bool {
   is_worst(problem.demand, placement.trips, problem.demand.size, placement.worst)
     and placement.total_trip == travel(problem.demand, placement.trips, problem.demand.size)
-    and placement.objective == placement.figure_for(goal, Set.of(problem.existing).size)
+    and placement.objective == placement.figure_for(goal, problem.existing_count())
 }
 
 // Each hub is listed once, and its users, their demand and its loss follow from the trips.
@@ -88,7 +99,44 @@ pub spec fn foresees_losses(problem: Problem, goal: Goal, placement: Placement) 
   every lost in placement.hubs {
     every node in 0..problem.demand.size {
       trip = trip_without(placement.trips, placement.backups, lost.node, node)
-      is_nearest(problem, goal, placement, node, trip, lost.node)
+      is_nearest(problem, goal, placement.hub_nodes(), node, trip, lost.node)
     }
   }
+}
+
+// The hubs that were open at some point in the search, and each node's trip at that point.
+pub spec data Stage { hubs: Set<Int>, trips: List<Trip?> }
+
+pub spec data Replay { stages: List<Stage> }
+
+// The swaps can be replayed. They end at the placement's hubs, so undoing them one at a time gives
+// the only hubs that each stage could have.
+pub spec fn has_true_swaps(problem: Problem, goal: Goal, placement: Placement) -> Bool {
+  any replay: Replay { is_replay(problem, goal, placement, replay.stages) }
+}
+
+spec fn is_replay(problem: Problem, goal: Goal, placement: Placement, stages: [Stage]) -> Bool {
+  stages.size == placement.swaps.size + 1
+    and (every node: Int {
+      stages[stages.size - 1].hubs.has(node) == placement.has_hub(node)
+    })
+    and (every stage in stages { stage.keeps_rules(problem, goal) })
+    and every at, swap in placement.swaps {
+      swap.turns(stages[at].hubs, stages[at + 1].hubs)
+        and stages[at].has_objective(problem, goal, swap.before)
+        and stages[at + 1].has_objective(problem, goal, swap.after)
+    }
+}
+
+// The existing hubs are open, the others are on permitted sites, and everyone in reach is served.
+spec fn Stage.keeps_rules(self, problem: Problem, goal: Goal) -> Bool {
+  (every hub in problem.existing { @hubs.has(hub) })
+    and (every hub in @hubs { problem.may_have_hub(hub) })
+    and @trips.size == problem.demand.size
+    and (every node, trip in @trips { is_nearest(problem, goal, @hubs.keys(), node, trip, none) })
+    and serves_all_in_reach(problem, goal, @trips)
+}
+
+spec fn Stage.has_objective(self, problem: Problem, goal: Goal, value: Int) -> Bool {
+  is_objective(goal, problem.demand, @trips, @hubs.size - problem.existing_count(), value)
 }

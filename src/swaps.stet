@@ -4,7 +4,7 @@
 
 import ./forecast { Forecast, Spare }
 import ./layout { Layout }
-import ./measures { objective, worst_served }
+import ./measures { is_score, objective, worst_served }
 import ./probe { Probe }
 import ./task { Task }
 
@@ -16,11 +16,14 @@ pub fn improve(task: Task, edit layout: Layout) -> List<Swap> {
   proved require task.allows(layout), task.serves_all(layout)
   claim task.allows(layout) and task.serves_all(layout) and layout.hubs.size <= old layout.hubs.size
   claim descend_to(result, objective(task, layout))
+  claim has_history(task, result, layout)
 
   var swaps = List<Swap>(), probe = Probe(task.demand.size), resume_at = 0
+  spec var layouts: [Layout] = [layout]
   loop {
     // The layout keeps the rules after every swap, and not just after the last.
     invariant task.allows(layout) and task.serves_all(layout)
+    invariant is_history(task, swaps, layouts, layout)
 
     found = match task.goal {
       :shortest_worst(_) => shorten_worst(task, edit layout, edit probe)
@@ -28,9 +31,14 @@ pub fn improve(task: Task, edit layout: Layout) -> List<Swap> {
       :cover_within(_) => save_a_hub(task, edit layout, edit probe, resume_at)
     }
 
-    swap = found else return swaps
+    swap = found else {
+      proof name_history(task, swaps, History { layouts }, layout)
+      return swaps
+    }
+
     resume_at = swap.opened else resume_at
     swaps.push(swap)
+    spec layouts = layouts + [layout]
   }
 }
 
@@ -66,7 +74,7 @@ fn shorten_worst(task: Task, edit layout: Layout, edit probe: Probe) -> Swap? {
 
   // Only a site that's in range of the worst-served node can help.
   nearby = Set.of(probe.around(task.network, worst.node, range).map(visit => visit.node))
-  offers = task.sites.filter(site => nearby.has(site)).filter_map(site => {
+  offers = vacant_sites(task, layout, 0).filter(site => nearby.has(site)).filter_map(site => {
     spares = spares_with(task, layout, forecast, edit probe, site)
     (site, try cheapest(spares))
   })
@@ -109,7 +117,7 @@ fn save_a_hub(task: Task, edit layout: Layout, edit probe: Probe, resume_at: Int
 // The sites that have no hub, from `first` on and then round again. Starting over after each swap
 // would keep trying the sites that have just failed.
 fn vacant_sites(task: Task, layout: Layout, first: Int) -> List<Int> {
-  claim every site in result { task.sites.has(site) }
+  claim every site in result { is_vacant(task, layout, site) }
 
   vacant = task.sites.filter(site => not layout.hubs.has(site))
   vacant.filter(site => site >= first) + vacant.filter(site => site < first)
@@ -136,7 +144,7 @@ fn movable(task: Task, spares: [Spare]) -> List<Spare> {
 
 // Makes the swap only if everyone is still served, and the objective is strictly smaller.
 fn try_swap(task: Task, edit layout: Layout, opened: Int?, closed: [Int]) -> Swap? {
-  proved require task.allows(layout), if opened is some(site) { task.sites.has(site) }
+  proved require task.allows(layout), if opened is some(site) { is_vacant(task, layout, site) }
   proved require closed.size > 0, every hub in closed { is_movable(task, layout, hub) }
   claim is_step(task, old layout, layout, result)
   claim if result is some(swap) {
@@ -147,6 +155,11 @@ fn try_swap(task: Task, edit layout: Layout, opened: Int?, closed: [Int]) -> Swa
   if opened is some(site) { trial.open(task.network, site) }
   for at, hub in closed {
     invariant task.allows(trial)
+    invariant every node: Int {
+      trial.hubs.has(node)
+        == (opened == node or (layout.hubs.has(node) and not closed[..at].has(node)))
+    }
+
     invariant if at == 0 {
       trial.hubs.has(closed[0]) and trial.hubs.size <= layout.hubs.size + 1
     } else {
@@ -163,14 +176,54 @@ fn try_swap(task: Task, edit layout: Layout, opened: Int?, closed: [Int]) -> Swa
   Swap { opened, closed, before, after }
 }
 
+spec fn is_vacant(task: Task, layout: Layout, site: Int) -> Bool {
+  task.sites.has(site) and not layout.hubs.has(site)
+}
+
 spec fn is_movable(task: Task, layout: Layout, hub: Int) -> Bool {
   layout.hubs.has(hub) and not task.existing.has(hub)
 }
 
 // Either nothing changed, or the swap led to a layout that keeps the rules.
 spec fn is_step(task: Task, before: Layout, after: Layout, swap: Swap?) -> Bool {
-  if swap is none { return identical(after, before) }
-  task.allows(after) and task.serves_all(after) and after.hubs.size <= before.hubs.size
+  made = swap else return identical(after, before)
+  task.allows(after) and task.serves_all(after) and leads(made, task, before, after)
+}
+
+// The swap says just what changed between two layouts, and gives their objectives.
+pub spec fn leads(swap: Swap, task: Task, before: Layout, after: Layout) -> Bool {
+  swap.turns(before.hubs, after.hubs)
+    and is_score(task, before, swap.before)
+    and is_score(task, after, swap.after)
+}
+
+// It opens a hub that was closed, closes hubs that were open, and leaves the rest alone.
+pub spec fn Swap.turns(self, before: Set<Int>, after: Set<Int>) -> Bool {
+  (if @opened is some(site) { not before.has(site) })
+    and (every hub in @closed { before.has(hub) })
+    and (every node: Int {
+      after.has(node) == (@opened == node or (before.has(node) and not @closed.has(node)))
+    })
+    and after.size <= before.size
+}
+
+pub spec data History { layouts: List<Layout> }
+
+pub spec fn has_history(task: Task, swaps: [Swap], last: Layout) -> Bool {
+  any history: History { is_history(task, swaps, history.layouts, last) }
+}
+
+// These are the layouts before and after each swap, and all of them keep the rules.
+pub spec fn is_history(task: Task, swaps: [Swap], layouts: [Layout], last: Layout) -> Bool {
+  layouts.size == swaps.size + 1
+    and identical(layouts[swaps.size], last)
+    and (every layout in layouts { task.allows(layout) and task.serves_all(layout) })
+    and every at, swap in swaps { leads(swap, task, layouts[at], layouts[at + 1]) }
+}
+
+proof fn name_history(task: Task, swaps: [Swap], history: History, last: Layout) {
+  require is_history(task, swaps, history.layouts, last)
+  claim has_history(task, swaps, last)
 }
 
 spec fn Swap.improves(self, from: Int, to: Int) -> Bool {

@@ -87,7 +87,8 @@ pub spec fn Task.is_for(self, problem: Problem, goal: Goal) -> Bool {
   @goal == goal
     and @network.edges == problem.edges
     and @demand == problem.demand
-    and identical(@existing, Set.of(problem.existing))
+    and (every node: Int { @existing.has(node) == problem.existing.has(node) })
+    and @existing.size == problem.existing_count()
     and (every site in @sites { problem.permits(site) })
     and every node, best in @ideal {
       if best is none and problem.counts(goal, node) { problem.is_out_of_reach(goal, node) }
