@@ -5,10 +5,11 @@
 
 part proofs/layout
 
-import ./network {
-  Hops, Link, Network, empty_route, has_link, has_route, has_route_of, longer_route,
-}
+import ./network { Link, Network, has_link }
 import ./problem { Edge }
+import ./routes {
+  Hops, Route, empty_route, has_route, has_route_of, is_connected, last_step, longer_route,
+}
 
 pub data Trip { hub: Int, distance: Int }
 
@@ -78,6 +79,7 @@ pub fn Layout.open(edit self, network: Network, hub: Int) {
   claim @is_settled(network)
   claim every node: Int { @hubs.has(node) == (node == hub or (old @hubs).has(node)) }
   claim @hubs.size == old @hubs.size + Int(not (old @hubs).has(hub))
+  claim only_improved(old @choices, @choices)
 
   @hubs.add(hub)
   @settle(network, Heap())
@@ -144,12 +146,14 @@ fn Layout.settle(edit self, network: Network, take queue: Heap<Notice>) {
   proved require are_true(network, @hubs, @choices),
     is_spreading(network, @choices, queue.items(), none)
   claim @is_settled(network) and identical(@hubs, old @hubs)
+  claim only_improved(old @choices, @choices)
 
   // Where edges have no length, a hub may only now have become a choice of its own node.
   for hub in @hubs {
     invariant are_true(network, @hubs, @choices)
       and is_spreading(network, @choices, queue.items(), none)
     invariant every done in @hubs { _rest.has(done) or is_at_home(@choices, done) }
+    invariant only_improved(old @choices, @choices)
 
     proof empty_route(network.edges, hub)
     tell(edit @choices, hub, Trip { hub, distance: 0 }, edit queue)
@@ -159,7 +163,7 @@ fn Layout.settle(edit self, network: Network, take queue: Heap<Notice>) {
     invariant are_true(network, @hubs, @choices)
       and is_spreading(network, @choices, queue.items(), none)
     invariant every hub in @hubs { is_at_home(@choices, hub) }
-    invariant identical(@hubs, old @hubs)
+    invariant identical(@hubs, old @hubs) and only_improved(old @choices, @choices)
 
     prove is_spreading(network, @choices, queue.items(), notice)
 
@@ -181,7 +185,7 @@ fn Layout.pass_on(edit self, network: Network, notice: Notice, edit queue: Heap<
       and is_spreading(network, @choices, queue.items(), notice)
     invariant every i in 0..at { has_crossed(@choices, trip, network.links[node][i]) }
 
-    proof longer_route(network.edges, trip.hub, node, trip.distance, link)
+    proof longer_route(network.edges, trip.hub, node, link.to, trip.distance, link.length)
     onward = Trip { hub: trip.hub, distance: trip.distance + link.length }
     tell(edit @choices, link.to, onward, edit queue)
   }

@@ -1,6 +1,6 @@
 // What a caller asks for, and why it may be refused.
 
-import ./network { has_route }
+import ./routes { has_route }
 
 // An edge can be traveled in either direction.
 pub data Edge { from: Int, to: Int, length: Int }

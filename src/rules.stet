@@ -4,7 +4,7 @@ part proofs/rules
 
 import ./layout { Layout, Trip, choices_are_nearest }
 import ./measures { is_objective, is_worst, travel }
-import ./network { has_route }
+import ./routes { has_route }
 import ./problem { Goal, Problem }
 import ./report { Placement, are_in_order, describes, trip_without }
 import ./swaps { History, Swap, has_history, is_history }

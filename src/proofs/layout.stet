@@ -123,24 +123,12 @@ proof fn no_route_is_shorter(
   decreases max(hops, 0)
 
   if hops <= 0 { return }
-  edges = network.edges
-  if edges.first_where(
-    last => last.to == node and has_route_of(edges, hub, last.from, length - last.length, hops - 1)
-  ) is some(last) {
-    no_route_is_shorter(layout, network, hub, last.from, length - last.length, hops - 1)
-    crosses(layout, network, hub, last.from, length - last.length, Link {
-      to: node,
-      length: last.length,
-    })
-  } else if edges.first_where(
-    last => last.from == node and has_route_of(edges, hub, last.to, length - last.length, hops - 1)
-  ) is some(last) {
-    no_route_is_shorter(layout, network, hub, last.to, length - last.length, hops - 1)
-    crosses(layout, network, hub, last.to, length - last.length, Link {
-      to: node,
-      length: last.length,
-    })
-  }
+  step = last_step(network.edges, hub, node, length, hops)
+  no_route_is_shorter(layout, network, hub, step.from, length - step.length, hops - 1)
+  crosses(layout, network, hub, step.from, length - step.length, Link {
+    to: node,
+    length: step.length,
+  })
 }
 
 proof fn crosses(layout: Layout, network: Network, hub: Int, node: Int, length: Int, link: Link) {
@@ -167,5 +155,18 @@ pub proof fn choices_are_nearest(layout: Layout, network: Network) {
     }
   } by {
     no_route_is_shorter(layout, network, hub, node, length, hops.count)
+  }
+}
+
+pub proof fn connected_is_served(layout: Layout, network: Network, hub: Int, node: Int) {
+  require layout.is_settled(network), layout.hubs.has(hub), is_connected(network.edges, hub, node)
+  claim 0 <= node < layout.choices.size and layout.choices[node].nearest is not none
+
+  prove every route: Route {
+    if has_route_of(network.edges, hub, node, route.length, route.hops) {
+      0 <= node < layout.choices.size and layout.choices[node].nearest is not none
+    }
+  } by {
+    no_route_is_shorter(layout, network, hub, node, route.length, route.hops)
   }
 }
