@@ -39,10 +39,11 @@ pub fn place(problem: Problem, goal: Goal) -> Placement fails Refusal {
   claim if succeeds { rules.has_true_swaps(problem, goal, result) }
   claim if succeeds { problem.is_valid(goal) }
   claim if problem.is_valid(goal) {
-    succeeds or (goal is not :cover_within(_) and fails :too_few_hubs(_))
+    succeeds or (fails :too_few_hubs(needed) and rules.is_too_few(problem, goal, needed))
   }
 
   task = Task(problem, goal)
+  proof rules.refusal_is_just(problem, goal, task)
   var layout = match goal {
     :shortest_worst(count) | :shortest_total(count) => seeding.farthest_first(task, count)
     :cover_within(_) => seeding.greedy_cover(task)

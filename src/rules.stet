@@ -4,7 +4,8 @@ part proofs/rules
 
 import ./layout { Layout, Trip, choices_are_nearest }
 import ./measures { is_objective, is_worst, travel }
-import ./routes { has_route }
+import ./routes { empty_route, has_route, is_connected, route_connects, same_piece, way_back }
+import ./seeding { are_apart, has_customer, is_sparse, takes }
 import ./problem { Goal, Problem }
 import ./report { Placement, are_in_order, describes, trip_without }
 import ./swaps { History, Swap, has_history, is_history }
@@ -139,4 +140,35 @@ spec fn Stage.keeps_rules(self, problem: Problem, goal: Goal) -> Bool {
 
 spec fn Stage.has_objective(self, problem: Problem, goal: Goal, value: Int) -> Bool {
   is_objective(goal, problem.demand, @trips, @hubs.size - problem.existing_count(), value)
+}
+
+// The goal asks for fewer new hubs than it takes to serve everyone in reach, which is `needed`.
+pub spec fn is_too_few(problem: Problem, goal: Goal, needed: Int) -> Bool {
+  match goal {
+    :shortest_worst(count) | :shortest_total(count) =>
+      count < needed and is_fewest(problem, goal, needed)
+    :cover_within(_) => false
+  }
+}
+
+// Everyone in reach can be served with `needed` new hubs, and can't with fewer, wherever they go.
+pub spec fn is_fewest(problem: Problem, goal: Goal, needed: Int) -> Bool {
+  size = problem.existing_count() + needed
+  (any hubs: Set<Int> {
+    hubs.size == size
+      and reach_all(problem, goal, hubs)
+      and every hub in hubs { problem.may_have_hub(hub) }
+  })
+    and every hubs: Set<Int> {
+      if reach_all(problem, goal, hubs) { hubs.size >= size }
+    }
+}
+
+// These include the existing hubs, and one is connected to each node that counts and is in reach.
+spec fn reach_all(problem: Problem, goal: Goal, hubs: Set<Int>) -> Bool {
+  (every hub in problem.existing { hubs.has(hub) }) and every node in 0..problem.demand.size {
+    if problem.counts(goal, node) and not problem.is_out_of_reach(goal, node) {
+      any hub in hubs { is_connected(problem.edges, hub, node) }
+    }
+  }
 }

@@ -1,25 +1,33 @@
 // Chooses a first layout that serves everyone who has to be served.
 
-import ./layout { Layout }
+part proofs/seeding
+
+import ./layout { Layout, choices_are_nearest, connected_is_served }
 import ./probe { Probe }
 import ./problem { Refusal }
+import ./routes { is_connected, route_connects, same_piece, way_back }
 import ./task { Task }
 
 // Opens the site that's nearest to whoever is worst off, up to `count` times. It stops early if no
 // site would shorten anyone's trip.
 pub fn farthest_first(task: Task, count: Int) -> Layout fails Refusal {
+  proved require task.goal is not :cover_within(_)
   claim if succeeds { task.allows(result) and task.serves_all(result) }
   claim if succeeds { result.hubs.size <= task.existing.size + count }
-  claim succeeds or (fails :too_few_hubs(needed) and needed > count)
+  claim succeeds or (fails :too_few_hubs(needed) and needed > count and takes(task, needed))
 
   var layout = Layout(task.network, task.existing.keys())
 
   // It goes past the count only to find out how many hubs it takes to reach everyone.
   while task.new_hub_count(layout) < count or not task.is_met_by(layout) {
     invariant task.allows(layout)
+    invariant are_apart(task, layout.hubs)
+      or (task.serves_all(layout) and layout.hubs.size <= task.existing.size + count)
 
     site = site_for_farthest(task, layout) else break
+    spec before = layout
     layout.open(task.network, site)
+    proof first_in_its_piece(task, before, layout, site)
   }
 
   needed = task.new_hub_count(layout)
@@ -29,8 +37,10 @@ pub fn farthest_first(task: Task, count: Int) -> Layout fails Refusal {
 
 // The best site for the farthest node whose trip could be shorter. A node with no hub is farthest.
 fn site_for_farthest(task: Task, layout: Layout) -> Int? {
+  proved require layout.choices.size == task.demand.size
   claim if result is some(site) {
-    task.sites.has(site) or task.existing.has(site)
+    (task.sites.has(site) or task.existing.has(site))
+      and (task.serves_all(layout) or is_awaited(task, layout, site))
   } else {
     task.serves_all(layout)
   }
@@ -81,5 +91,43 @@ fn best_bidder(task: Task, layout: Layout, edit bids: Heap<Bid>, edit probe: Pro
     gain = visits.count(visit => task.is_waiting(layout, visit.node))
     if gain == bid.gain { return bid.site }
     if gain > 0 { bids.push(Bid { site: bid.site, gain }, is_better) }
+  }
+}
+
+// The site is the best one for some node that has no hub in reach.
+spec fn is_awaited(task: Task, layout: Layout, site: Int) -> Bool {
+  any node, best in task.ideal {
+    best?.hub == site
+      and node < layout.choices.size
+      and task.allowed(layout.choices[node].nearest) is none
+  }
+}
+
+// Everyone can be served with this many new hubs, and each of those has a piece to itself.
+pub spec fn takes(task: Task, needed: Int) -> Bool {
+  any layout: Layout { is_sparse(task, layout, needed) }
+}
+
+pub spec fn is_sparse(task: Task, layout: Layout, needed: Int) -> Bool {
+  task.allows(layout)
+    and task.serves_all(layout)
+    and are_apart(task, layout.hubs)
+    and layout.hubs.size == task.existing.size + needed
+}
+
+// Each new hub is connected to a node that has to be served, and to no other hub.
+pub spec fn are_apart(task: Task, hubs: Set<Int>) -> Bool {
+  every hub in hubs {
+    if not task.existing.has(hub) {
+      has_customer(task, hub) and every other in hubs {
+        other == hub or not is_connected(task.network.edges, other, hub)
+      }
+    }
+  }
+}
+
+pub spec fn has_customer(task: Task, hub: Int) -> Bool {
+  any node, best in task.ideal {
+    best is not none and is_connected(task.network.edges, hub, node)
   }
 }

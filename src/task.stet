@@ -3,6 +3,7 @@
 import ./layout { Layout, Trip, choices_are_nearest }
 import ./network { Network }
 import ./problem { Goal, Problem, Refusal }
+import ./routes { has_route }
 
 pub type Task {
   pub readonly goal: Goal,
@@ -16,8 +17,12 @@ pub type Task {
 }
   claim @network.links.size == @demand.size and @ideal.size == @demand.size
   claim every site in @sites { not @existing.has(site) }
-  claim every best in @ideal {
-    if best is some(trip) { @sites.has(trip.hub) or @existing.has(trip.hub) }
+  claim every node, best in @ideal {
+    if best is some(trip) {
+      (@sites.has(trip.hub) or @existing.has(trip.hub))
+        and has_route(@network.edges, trip.hub, node, trip.distance)
+        and @goal.allows(trip.distance)
+    }
   }
 
 pub fn Task.new(problem: Problem, goal: Goal) -> Task fails Refusal {
@@ -72,7 +77,8 @@ pub fn Task.is_waiting(self, layout: Layout, node: Int) -> Bool {
 }
 
 pub fn Task.is_met_by(self, layout: Layout) -> Bool {
-  claim if result { @serves_all(layout) }
+  proved require layout.choices.size == @demand.size
+  claim result == @serves_all(layout)
 
   for node in 0..@demand.size {
     if @is_waiting(layout, node) { return false }
@@ -91,7 +97,11 @@ pub spec fn Task.is_for(self, problem: Problem, goal: Goal) -> Bool {
     and @existing.size == problem.existing_count()
     and (every site in @sites { problem.permits(site) })
     and every node, best in @ideal {
-      if best is none and problem.counts(goal, node) { problem.is_out_of_reach(goal, node) }
+      if best is none {
+        if problem.counts(goal, node) { problem.is_out_of_reach(goal, node) }
+      } else {
+        problem.counts(goal, node)
+      }
     }
 }
 

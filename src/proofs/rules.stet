@@ -71,3 +71,98 @@ pub proof fn swaps_are_true(
     })
   }
 }
+
+proof fn serving_reaches_all(problem: Problem, goal: Goal, task: Task, layout: Layout) {
+  require task.is_for(problem, goal), task.allows(layout), task.serves_all(layout)
+  claim reach_all(problem, goal, layout.hubs)
+
+  choices_are_nearest(layout, task.network)
+  prove every node, choices in layout.choices {
+    if choices.nearest is some(trip) { is_connected(problem.edges, trip.hub, node) }
+  } by {
+    if choices.nearest is some(trip) {
+      route_connects(problem.edges, trip.hub, node, trip.distance)
+    }
+  }
+}
+
+// The hub that takes this one's place among some others.
+spec fn stand_in(task: Task, others: Set<Int>, hub: Int) -> Int {
+  if task.existing.has(hub) { return hub }
+  others.keys().first_where(other => is_connected(task.network.edges, other, hub)) else hub
+}
+
+proof fn has_stand_in(problem: Problem, goal: Goal, task: Task, others: Set<Int>, hub: Int) {
+  require task.is_for(problem, goal), reach_all(problem, goal, others)
+  require task.existing.has(hub) or has_customer(task, hub)
+  claim others.has(stand_in(task, others, hub))
+  claim is_connected(problem.edges, stand_in(task, others, hub), hub)
+
+  edges = problem.edges
+  empty_route(edges, hub)
+  route_connects(edges, hub, hub, 0)
+  if task.existing.has(hub) { return }
+  node = range_list(0, task.ideal.size)
+      .first_where(at => task.ideal[at] is not none and is_connected(edges, hub, at))
+    else 0
+  prove task.ideal[node] is not none and is_connected(edges, hub, node)
+  prove not problem.is_out_of_reach(goal, node)
+  prove every other in others {
+    is_connected(edges, other, hub) == is_connected(edges, other, node)
+  } by {
+    same_piece(edges, other, hub, node)
+  }
+}
+
+// No two hubs that are apart can share a stand-in, so there are at least as many of those.
+proof fn no_fewer_will_do(
+  problem: Problem,
+  goal: Goal,
+  task: Task,
+  hubs: Set<Int>,
+  others: Set<Int>,
+) {
+  require task.is_for(problem, goal), are_apart(task, hubs), reach_all(problem, goal, others)
+  claim others.size >= hubs.size
+
+  edges = problem.edges
+  prove every hub in hubs {
+    others.has(stand_in(task, others, hub))
+      and is_connected(edges, stand_in(task, others, hub), hub)
+  } by {
+    has_stand_in(problem, goal, task, others, hub)
+  }
+
+  prove every a in hubs {
+    every b in hubs {
+      if stand_in(task, others, a) == stand_in(task, others, b) { a == b }
+    }
+  } by {
+    shared = stand_in(task, others, a)
+    same_piece(edges, b, shared, a)
+    way_back(edges, shared, b)
+    way_back(edges, b, a)
+  }
+
+  pigeonhole(hubs.keys(), hub => stand_in(task, others, hub), others.keys())
+}
+
+pub proof fn refusal_is_just(problem: Problem, goal: Goal, task: Task) {
+  require task.is_for(problem, goal)
+  claim every needed: Int {
+    if takes(task, needed) { is_fewest(problem, goal, needed) }
+  }
+
+  prove every needed: Int {
+    every layout: Layout {
+      if is_sparse(task, layout, needed) { is_fewest(problem, goal, needed) }
+    }
+  } by {
+    serving_reaches_all(problem, goal, task, layout)
+    prove every others: Set<Int> {
+      if reach_all(problem, goal, others) { others.size >= layout.hubs.size }
+    } by {
+      no_fewer_will_do(problem, goal, task, layout.hubs, others)
+    }
+  }
+}
