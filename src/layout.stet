@@ -210,7 +210,9 @@ pub spec fn Choices.are_nearest(self, edges: [Edge], hubs: Set<Int>, node: Int) 
 // The nearest comes first, and the two are different hubs.
 pub spec fn Choices.is_ordered(self) -> Bool {
   if @second is some(second) {
-    @nearest is some(nearest) and nearest.hub != second.hub and nearest.distance <= second.distance
+    @nearest is some(nearest)
+      and nearest.hub != second.hub
+      and nearest.is_as_good_as(second.hub, second.distance)
   }
 }
 
@@ -224,9 +226,14 @@ pub spec fn Trip.is_real(self, edges: [Edge], hubs: Set<Int>, node: Int) -> Bool
   hubs.has(@hub) and has_route(edges, @hub, node, @distance)
 }
 
-// A route of this length to this hub would be no shorter than the choice that it competes with.
+// A route of this length to this hub would be no better than the choice that it competes with.
 pub spec fn Choices.allows_for(self, hub: Int, length: Int) -> Bool {
   @nearest is some(nearest)
-    and nearest.distance <= length
-    and (nearest.hub == hub or (@second is some(second) and second.distance <= length))
+    and nearest.is_as_good_as(hub, length)
+    and (nearest.hub == hub or (@second is some(second) and second.is_as_good_as(hub, length)))
+}
+
+// The trip is shorter, or it ties and its hub's number is no higher.
+pub spec fn Trip.is_as_good_as(self, hub: Int, length: Int) -> Bool {
+  @distance < length or (@distance == length and @hub <= hub)
 }

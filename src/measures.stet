@@ -78,17 +78,21 @@ spec fn is_longest(demand: [Int], trips: [Trip?], length: Int) -> Bool {
       or any node in 0..demand.size { demand[node] > 0 and trip_length(trips, node) == length })
 }
 
-// Among the first `count` nodes, nobody who's served travels farther than the worst.
+// Among the first `count` nodes, nobody who's served travels farther than the worst, and no
+// lower node travels as far.
 pub spec fn is_worst(demand: [Int], trips: [Trip?], count: Int, worst: Worst?) -> Bool {
   is_real = if worst is some(found) {
-    demand_at(demand, found.node) > 0 and trip_length(trips, found.node) == found.distance
+    found.node < count
+      and demand_at(demand, found.node) > 0
+      and trip_length(trips, found.node) == found.distance
   } else {
     true
   }
 
   is_real and every node in 0..count {
     if demand_at(demand, node) > 0 and trip_length(trips, node) is some(length) {
-      worst is some(found) and length <= found.distance
+      worst is some(found)
+        and (length < found.distance or (length == found.distance and found.node <= node))
     }
   }
 }

@@ -46,8 +46,8 @@ pub spec fn assigns_nearest(problem: Problem, goal: Goal, placement: Placement) 
     }
 }
 
-// The trip follows a real route to a hub in range, and no route to any hub is shorter. If there's
-// no trip, no hub is in range. One hub may be left out of this.
+// The trip follows a real route to a hub in range, no route to any hub is shorter, and no lower hub
+// is as near. If there's no trip, no hub is in range. One hub may be left out of this.
 pub spec fn is_nearest(
   problem: Problem,
   goal: Goal,
@@ -68,7 +68,7 @@ pub spec fn is_nearest(
   is_real and every hub in hubs {
     every length: Int {
       if left_out != hub and has_route(problem.edges, hub, node, length) {
-        if trip is some(found) { found.distance <= length } else { not goal.allows(length) }
+        if trip is some(found) { found.is_as_good_as(hub, length) } else { not goal.allows(length) }
       }
     }
   }
