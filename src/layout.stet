@@ -3,12 +3,15 @@
 // It's Dijkstra's algorithm with two labels for each node. Opening or closing a hub only searches
 // the part of the network that changes, so no table of all distances is ever needed.
 
+must not panic
+
 part proofs/layout
 
 import ./network { Link, Network, has_link }
 import ./problem { Edge }
 import ./routes {
-  Hops, Route, empty_route, has_route, has_route_of, is_connected, last_step, longer_route,
+  Hops, Route, empty_route, has_route, has_route_of, has_short_route, is_connected, last_step,
+  longer_route,
 }
 
 pub data Trip { hub: Int, distance: Int }
@@ -28,6 +31,7 @@ fn Choices.offer(edit self, trip: Trip) -> Bool {
   proved require @is_ordered()
   claim @is_ordered() and @allows_for(trip.hub, trip.distance) and @is_no_worse_than(old self)
   claim if result { @holds(trip) } else { self == old self }
+  claim if result { @rank() < (old self).rank() }
   claim every other: Trip {
     if @holds(other) { other == trip or (old self).holds(other) }
   }
@@ -66,6 +70,7 @@ fn is_sooner(a: Notice, b: Notice) -> Bool { a.trip.is_before(b.trip) }
 pub type Layout { pub readonly hubs: Set<Int>, pub readonly choices: List<Choices> }
 
 pub fn Layout.new(network: Network, hubs: [Int]) -> Layout {
+  proved require every hub in hubs { 0 <= hub < network.links.size }
   claim result.is_settled(network)
   claim identical(result.hubs, Set.of(hubs))
 
@@ -75,7 +80,7 @@ pub fn Layout.new(network: Network, hubs: [Int]) -> Layout {
 }
 
 pub fn Layout.open(edit self, network: Network, hub: Int) {
-  proved require @is_settled(network)
+  proved require @is_settled(network), 0 <= hub < network.links.size
   claim @is_settled(network)
   claim every node: Int { @hubs.has(node) == (node == hub or (old @hubs).has(node)) }
   claim @hubs.size == old @hubs.size + Int(not (old @hubs).has(hub))
@@ -100,6 +105,7 @@ pub fn Layout.close(edit self, network: Network, hub: Int) {
 // this returns their choices as notices.
 fn forget_everywhere(edit choices: [Choices], network: Network, hub: Int) -> Heap<Notice> {
   proved require is_spreading(network, choices, [], none)
+  claim are_for_nodes(result.items(), choices.size)
   claim is_spreading(network, choices, result.items(), none)
   claim every node in 0..choices.size { choices[node] == (old choices)[node].without(hub) }
 
@@ -126,6 +132,10 @@ fn forget_everywhere(edit choices: [Choices], network: Network, hub: Int) -> Hea
 
 fn add_ends(edit nodes: Set<Int>, links: [Link]) {
   claim every link in links { nodes.has(link.to) }
+  claim every node in nodes {
+    (old nodes).has(node) or any link in links { link.to == node }
+  }
+
   claim every node: Int {
     if (old nodes).has(node) { nodes.has(node) }
   }
@@ -136,6 +146,7 @@ fn add_ends(edit nodes: Set<Int>, links: [Link]) {
 fn repeat_choices(choices: Choices, node: Int, edit queue: Heap<Notice>) {
   claim is_queued(choices, node, queue.items())
   claim every notice in (old queue).items() { queue.items().has(notice) }
+  claim every notice in queue.items() { notice.node == node or (old queue).items().has(notice) }
 
   if choices.nearest is some(trip) { queue.push(Notice { node, trip }, is_sooner) }
   if choices.second is some(trip) { queue.push(Notice { node, trip }, is_sooner) }
@@ -145,6 +156,8 @@ fn repeat_choices(choices: Choices, node: Int, edit queue: Heap<Notice>) {
 fn Layout.settle(edit self, network: Network, take queue: Heap<Notice>) {
   proved require are_true(network, @hubs, @choices),
     is_spreading(network, @choices, queue.items(), none)
+  proved require are_for_nodes(queue.items(), @choices.size)
+  claim terminates
   claim @is_settled(network) and identical(@hubs, old @hubs)
   claim only_improved(old @choices, @choices)
 
@@ -153,6 +166,7 @@ fn Layout.settle(edit self, network: Network, take queue: Heap<Notice>) {
     invariant are_true(network, @hubs, @choices)
       and is_spreading(network, @choices, queue.items(), none)
     invariant every done in @hubs { _rest.has(done) or is_at_home(@choices, done) }
+    invariant are_for_nodes(queue.items(), @choices.size)
     invariant only_improved(old @choices, @choices)
 
     proof empty_route(network.edges, hub)
@@ -164,6 +178,8 @@ fn Layout.settle(edit self, network: Network, take queue: Heap<Notice>) {
       and is_spreading(network, @choices, queue.items(), none)
     invariant every hub in @hubs { is_at_home(@choices, hub) }
     invariant identical(@hubs, old @hubs) and only_improved(old @choices, @choices)
+    invariant are_for_nodes(queue.items(), @choices.size)
+    decreases work_left(@choices, queue.items())
 
     prove is_spreading(network, @choices, queue.items(), notice)
 
@@ -178,21 +194,27 @@ fn Layout.pass_on(edit self, network: Network, notice: Notice, edit queue: Heap<
     is_spreading(network, @choices, queue.items(), notice)
   claim are_true(network, @hubs, @choices) and is_spreading(network, @choices, queue.items(), none)
   claim identical(@hubs, old @hubs) and only_improved(old @choices, @choices)
+  claim if are_for_nodes((old queue).items(), @choices.size) {
+    are_for_nodes(queue.items(), @choices.size)
+  }
+
+  claim work_left(@choices, queue.items()) <= work_left(old @choices, (old queue).items())
 
   Notice { node, trip } = notice
   for at, link in network.links[node] {
     invariant are_true(network, @hubs, @choices)
       and is_spreading(network, @choices, queue.items(), notice)
-    invariant every i in 0..at { has_crossed(@choices, trip, network.links[node][i]) }
+    invariant every i in 0..at { has_crossed(network, @choices, trip, network.links[node][i]) }
 
     proof longer_route(network.edges, trip.hub, node, link.to, trip.distance, link.length)
     onward = Trip { hub: trip.hub, distance: trip.distance + link.length }
-    tell(edit @choices, link.to, onward, edit queue)
+    if onward.distance <= network.total_length { tell(edit @choices, link.to, onward, edit queue) }
   }
 }
 
 fn tell(edit choices: [Choices], node: Int, trip: Trip, edit queue: Heap<Notice>) {
-  proved require every own in choices { own.is_ordered() }
+  proved require 0 <= node < choices.size, every own in choices { own.is_ordered() }
+  claim work_left(choices, queue.items()) <= work_left(old choices, (old queue).items())
   claim is_told(old choices, choices, Notice { node, trip }, (old queue).items(), queue.items())
 
   if choices[node].offer(trip) { queue.push(Notice { node, trip }, is_sooner) }
@@ -219,6 +241,11 @@ pub spec fn Choices.is_ordered(self) -> Bool {
 pub spec fn Choices.are_real(self, edges: [Edge], hubs: Set<Int>, node: Int) -> Bool {
   (if @nearest is some(trip) { trip.is_real(edges, hubs, node) })
     and (if @second is some(trip) { trip.is_real(edges, hubs, node) })
+}
+
+pub spec fn Choices.are_within(self, limit: Int) -> Bool {
+  (if @nearest is some(trip) { 0 <= trip.distance <= limit })
+    and (if @second is some(trip) { 0 <= trip.distance <= limit })
 }
 
 // The trip goes to an open hub, and some route is just that long.

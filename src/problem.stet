@@ -48,7 +48,7 @@ Refusal is Shown {
 
 // No trip is longer than all the edges together, so this bounds every total. It leaves room to add
 // a few such totals in an Int.
-const max_travel = 1_000_000_000_000_000_000
+pub const max_travel = 1_000_000_000_000_000_000
 
 // Fails with the first thing that's wrong.
 pub fn Problem.check(self, goal: Goal) fails Refusal {

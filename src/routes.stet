@@ -1,7 +1,7 @@
 // What a route is. The claims about distance all rest on these definitions, which read only the
 // caller's edges.
 
-part proofs/routes
+part proofs/routes, proofs/short_routes
 
 import ./problem { Edge }
 
@@ -36,3 +36,5 @@ pub spec fn is_connected(edges: [Edge], from: Int, to: Int) -> Bool {
 
   any route: Route { has_route_of(edges, from, to, route.length, route.hops) }
 }
+
+pub spec fn length_of(edges: [Edge]) -> Int { edges.sum(edge => edge.length) }

@@ -17,6 +17,8 @@ pub type Task {
 }
   claim @network.links.size == @demand.size and @ideal.size == @demand.size
   claim every site in @sites { not @existing.has(site) }
+  claim every site in @sites { 0 <= site < @demand.size }
+  claim every hub in @existing { 0 <= hub < @demand.size }
   claim every node, best in @ideal {
     if best is some(trip) {
       (@sites.has(trip.hub) or @existing.has(trip.hub))

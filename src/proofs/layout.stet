@@ -31,7 +31,12 @@ spec fn only_improved(before: [Choices], after: [Choices]) -> Bool {
 
 spec fn are_true(network: Network, hubs: Set<Int>, choices: [Choices]) -> Bool {
   choices.size == network.links.size
-    and every node, own in choices { own.is_ordered() and own.are_real(network.edges, hubs, node) }
+    and (every hub in hubs { 0 <= hub < choices.size })
+    and every node, own in choices {
+      own.is_ordered()
+        and own.are_real(network.edges, hubs, node)
+        and own.are_within(network.total_length)
+    }
 }
 
 spec fn is_at_home(choices: [Choices], hub: Int) -> Bool {
@@ -39,8 +44,29 @@ spec fn is_at_home(choices: [Choices], hub: Int) -> Bool {
 }
 
 // The node at the far end of the link has nothing to learn from this trip.
-spec fn has_crossed(choices: [Choices], trip: Trip, link: Link) -> Bool {
-  0 <= link.to < choices.size and choices[link.to].allows_for(trip.hub, trip.distance + link.length)
+spec fn has_crossed(network: Network, choices: [Choices], trip: Trip, link: Link) -> Bool {
+  length = trip.distance + link.length
+  0 <= link.to < choices.size
+    and (length > network.total_length or choices[link.to].allows_for(trip.hub, length))
+}
+
+spec fn are_for_nodes(queue: [Notice], node_count: Int) -> Bool {
+  every notice in queue { 0 <= notice.node < node_count }
+}
+
+// It falls with each notice that leaves the queue, since a new one is only queued for a better
+// trip.
+spec fn work_left(choices: [Choices], queue: [Notice]) -> Int {
+  claim result >= 0
+
+  choices.sum(own => own.rank()) + queue.size
+}
+
+spec fn Choices.rank(self) -> Int { rank_of(@nearest) + rank_of(@second) }
+
+// A number that's lower for a better trip, and never negative.
+spec fn rank_of(trip: Trip?) -> Int {
+  if trip is some(found) { (1 << 128) + found.distance * (1 << 64) + found.hub } else { 1 << 129 }
 }
 
 // Each trip that a node holds has crossed all its links, or is in the queue, or has just left it.
@@ -55,7 +81,7 @@ spec fn is_spreading(
       if choices[node].holds(trip) {
         queue.has(Notice { node, trip })
           or current == Notice { node, trip }
-          or every link in network.links[node] { has_crossed(choices, trip, link) }
+          or every link in network.links[node] { has_crossed(network, choices, trip, link) }
       }
     }
   }
@@ -79,6 +105,7 @@ spec fn is_told(
     and after[told.node].allows_for(told.trip.hub, told.trip.distance)
     and (every own in after { own.is_ordered() })
     and (every notice in old_queue { queue.has(notice) })
+    and (every notice in queue { notice == told or old_queue.has(notice) })
     and every node in 0..after.size {
       every trip: Trip {
         if after[node].holds(trip) {
@@ -109,6 +136,37 @@ proof fn closing_leaves_notices(
   claim is_spreading(network, after, queue, none)
 }
 
+proof fn short_route_is_allowed_for(
+  layout: Layout,
+  network: Network,
+  hub: Int,
+  node: Int,
+  length: Int,
+  hops: Int,
+) {
+  require layout.is_settled(network), layout.hubs.has(hub)
+  require has_route_of(network.edges, hub, node, length, hops), length <= network.total_length
+  claim 0 <= node < layout.choices.size and layout.choices[node].allows_for(hub, length)
+  decreases max(hops, 0)
+
+  if hops <= 0 { return }
+  step = last_step(network.edges, hub, node, length, hops)
+  short_route_is_allowed_for(layout, network, hub, step.from, length - step.length, hops - 1)
+  crosses(layout, network, hub, step.from, length - step.length, Link {
+    to: node,
+    length: step.length,
+  })
+}
+
+proof fn crosses(layout: Layout, network: Network, hub: Int, node: Int, length: Int, link: Link) {
+  require layout.is_settled(network), has_link(network.links, node, link.to, link.length)
+  require 0 <= node < layout.choices.size, layout.choices[node].allows_for(hub, length)
+  require length + link.length <= network.total_length
+  claim 0 <= link.to < layout.choices.size
+    and layout.choices[link.to].allows_for(hub, length + link.length)
+}
+
+// A longer route isn't followed, but it can't matter, as there's always a short one too.
 proof fn no_route_is_shorter(
   layout: Layout,
   network: Network,
@@ -120,22 +178,21 @@ proof fn no_route_is_shorter(
   require layout.is_settled(network), layout.hubs.has(hub)
   require has_route_of(network.edges, hub, node, length, hops)
   claim 0 <= node < layout.choices.size and layout.choices[node].allows_for(hub, length)
-  decreases max(hops, 0)
 
-  if hops <= 0 { return }
-  step = last_step(network.edges, hub, node, length, hops)
-  no_route_is_shorter(layout, network, hub, step.from, length - step.length, hops - 1)
-  crosses(layout, network, hub, step.from, length - step.length, Link {
-    to: node,
-    length: step.length,
-  })
-}
+  if length <= network.total_length {
+    short_route_is_allowed_for(layout, network, hub, node, length, hops)
+    return
+  }
 
-proof fn crosses(layout: Layout, network: Network, hub: Int, node: Int, length: Int, link: Link) {
-  require layout.is_settled(network), has_link(network.links, node, link.to, link.length)
-  require 0 <= node < layout.choices.size, layout.choices[node].allows_for(hub, length)
-  claim 0 <= link.to < layout.choices.size
-    and layout.choices[link.to].allows_for(hub, length + link.length)
+  has_short_route(network.edges, hub, node, length, hops)
+  prove every route: Route {
+    if route.length <= network.total_length
+        and has_route_of(network.edges, hub, node, route.length, route.hops) {
+      0 <= node < layout.choices.size and layout.choices[node].allows_for(hub, length)
+    }
+  } by {
+    short_route_is_allowed_for(layout, network, hub, node, route.length, route.hops)
+  }
 }
 
 pub proof fn choices_are_nearest(layout: Layout, network: Network) {
