@@ -27,7 +27,8 @@ test "a forecast is exactly what each swap would do" {
 
     var probe = Probe(problem.demand.size)
     for site in task.sites.filter(site => not layout.hubs.has(site)) {
-      spares = forecast.spares(task, layout, probe.catchment(task.network, layout, site, range))
+      probe.visit_catchment(task.network, layout, site, range)
+      spares = forecast.spares(task, layout, probe.visits)
       expect spares == plain_spares(model, layout.hubs.keys(), site, range)
     }
   }

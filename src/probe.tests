@@ -19,8 +19,8 @@ test "a catchment has just the nodes that would have the site as a choice" {
         if distance <= range and rivals < 2 { expected.push(Visit { node, distance }) }
       }
 
-      found = probe.catchment(network, layout, site, range)
-      expect found.sorted_by(visit => visit.node) == expected
+      probe.visit_catchment(network, layout, site, range)
+      expect probe.visits.sorted_by(visit => visit.node) == expected
     }
   }
 }

@@ -80,15 +80,17 @@ pub fn greedy_cover(task: Task) -> Layout {
 
 // Counts the best bid again until one turns out to be current, and removes that one.
 fn best_bidder(task: Task, layout: Layout, edit bids: Heap<Bid>, edit probe: Probe) -> Int {
+  proved require task.allows(layout), probe.is_ready(task.demand.size)
   proved require every bid in bids.items() { task.sites.has(bid.site) }
   claim task.sites.has(result) and every bid in bids.items() { task.sites.has(bid.site) }
+  claim probe.is_ready(task.demand.size)
 
   loop {
     invariant every bid in bids.items() { task.sites.has(bid.site) }
 
     bid = bids.pop(is_better) else panic("a waiting node has a site in range")
-    visits = probe.catchment(task.network, layout, bid.site, task.goal.range())
-    gain = visits.count(visit => task.is_waiting(layout, visit.node))
+    probe.visit_catchment(task.network, layout, bid.site, task.goal.range())
+    gain = probe.visits.count(visit => task.is_waiting(layout, visit.node))
     if gain == bid.gain { return bid.site }
     if gain > 0 { bids.push(Bid { site: bid.site, gain }, is_better) }
   }

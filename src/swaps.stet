@@ -43,7 +43,8 @@ pub fn improve(task: Task, edit layout: Layout) -> List<Swap> {
 }
 
 fn shorten_total(task: Task, edit layout: Layout, edit probe: Probe, resume_at: Int) -> Swap? {
-  proved require task.allows(layout)
+  proved require task.allows(layout), probe.is_ready(task.demand.size)
+  claim probe.is_ready(task.demand.size)
   claim is_step(task, old layout, layout, result)
   claim if result is some(swap) {
     swap.improves(objective(task, old layout), objective(task, layout))
@@ -62,7 +63,8 @@ fn shorten_total(task: Task, edit layout: Layout, edit probe: Probe, resume_at: 
 // Of the swaps that shorten the worst trip, makes the one that leaves the least total. That keeps
 // hubs central, where taking the first one found gets stuck with a worst trip up to a third longer.
 fn shorten_worst(task: Task, edit layout: Layout, edit probe: Probe) -> Swap? {
-  proved require task.allows(layout)
+  proved require task.allows(layout), probe.is_ready(task.demand.size)
+  claim probe.is_ready(task.demand.size)
   claim is_step(task, old layout, layout, result)
   claim if result is some(swap) {
     swap.improves(objective(task, old layout), objective(task, layout))
@@ -73,7 +75,8 @@ fn shorten_worst(task: Task, edit layout: Layout, edit probe: Probe) -> Swap? {
   forecast = Forecast(task, layout, range)
 
   // Only a site that's in range of the worst-served node can help.
-  nearby = Set.of(probe.around(task.network, worst.node, range).map(visit => visit.node))
+  probe.visit_around(task.network, worst.node, range)
+  nearby = Set.of(probe.visits.map(visit => visit.node))
   offers = vacant_sites(task, layout, 0).filter(site => nearby.has(site)).filter_map(site => {
     spares = spares_with(task, layout, forecast, edit probe, site)
     (site, try cheapest(spares))
@@ -87,7 +90,8 @@ fn cheapest(spares: [Spare]) -> Spare? { spares.min_by(spare => spare.change) }
 
 // Closes a hub that isn't needed, or else replaces two hubs with one.
 fn save_a_hub(task: Task, edit layout: Layout, edit probe: Probe, resume_at: Int) -> Swap? {
-  proved require task.allows(layout)
+  proved require task.allows(layout), probe.is_ready(task.demand.size)
+  claim probe.is_ready(task.demand.size)
   claim is_step(task, old layout, layout, result)
   claim if result is some(swap) {
     swap.improves(objective(task, old layout), objective(task, layout))
@@ -131,11 +135,13 @@ fn spares_with(
   edit probe: Probe,
   site: Int,
 ) -> List<Spare> {
-  proved require forecast.is_about(layout)
+  proved require forecast.is_about(layout), task.allows(layout), task.sites.has(site)
+  proved require probe.is_ready(task.demand.size)
+  claim probe.is_ready(task.demand.size)
   claim every spare in result { is_movable(task, layout, spare.hub) }
 
-  catchment = probe.catchment(task.network, layout, site, forecast.range)
-  movable(task, forecast.spares(task, layout, catchment))
+  probe.visit_catchment(task.network, layout, site, forecast.range)
+  movable(task, forecast.spares(task, layout, probe.visits))
 }
 
 fn movable(task: Task, spares: [Spare]) -> List<Spare> {
