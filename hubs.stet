@@ -3,6 +3,8 @@
 
 pub module
 
+must only panic explicitly
+
 import ./src/layout
 import ./src/measures
 import ./src/problem

@@ -1,9 +1,10 @@
 // Works out what closing each hub would do, from each node's nearest and second-nearest hub. So one
 // search from a site prices its swap with every hub at once.
 
-import ./layout { Layout, Trip }
-import ./probe { Visit }
-import ./task { Task, within }
+import ./layout { Layout, Trip, choices_are_nearest }
+import ./probe { Visit, are_visits_in }
+import ./problem { max_travel }
+import ./task { Task, under_ceiling, within, within_budget }
 
 // What closing a hub would do to its users. Those with another hub in range go there, and `detour`
 // is what that adds to the total trip. The rest are stranded.
@@ -24,40 +25,70 @@ pub type Forecast {
 }
 
 pub fn Forecast.new(task: Task, layout: Layout, range: Int) -> Forecast {
+  proved require task.allows(layout), task.serves_all(layout)
   claim result.is_about(layout)
 
+  proof choices_are_nearest(layout, task.network)
   var closings = layout.hubs.map(hub => Closing { hub }), too_far = 0
   var positions = List<Int?>.filled(task.demand.size, none)
-  for at, closing in closings { positions[closing.hub] = at }
+  for at, closing in closings {
+    invariant every done in 0..at { has_position(positions, closings.size, closings[done].hub) }
+
+    positions[closing.hub] = at
+  }
 
   for node, choices in layout.choices {
+    invariant 0 <= too_far <= node
+    invariant every closing in closings {
+      closing.is_within(node, range_list(0, node).sum(done => task.ceiling(done)))
+    }
+
+    invariant every closing in closings { layout.hubs.has(closing.hub) }
+
+    proof within_budget(task, range_list(0, node + 1))
     if not task.must_serve(node) { continue }
     nearest = nearest_trip(layout, node)
     edit closing = closings[position(positions, nearest.hub)]
     if nearest.distance > range {
       too_far += 1
     } else if within(choices.second, range) is some(second) {
+      proof under_ceiling(task, node, second.distance - nearest.distance)
       closing.detour += task.demand[node] * (second.distance - nearest.distance)
     } else {
       closing.stranded += 1
     }
   }
 
+  proof within_budget(task, range_list(0, task.demand.size))
   Forecast { range, too_far, closings, positions }
 }
 
 // The hubs that could each close once a site had opened, and leave every trip in range.
 // `catchment` is that site's, for this range. Pass an empty one to open nothing.
 pub fn Forecast.spares(self, task: Task, layout: Layout, catchment: [Visit]) -> List<Spare> {
-  claim if @is_about(layout) {
-    every spare in result { layout.hubs.has(spare.hub) }
-  }
+  proved require task.allows(layout), task.serves_all(layout)
+  proved require @is_about(layout), are_visits_in(task.network, catchment)
+  claim every spare in result { layout.hubs.has(spare.hub) }
 
+  proof choices_are_nearest(layout, task.network)
+  spec nodes = catchment.map(visit => visit.node)
   var closings = copy @closings, too_far = @too_far, saving = 0
-  for visit in catchment {
+  for at, visit in catchment {
+    invariant too_far >= -at and 0 <= saving <= nodes[..at].sum(done => task.ceiling(done))
+    invariant every closing in closings {
+      closing.is_within(
+        task.demand.size + at,
+        max_travel + nodes[..at].sum(done => task.ceiling(done)),
+      )
+    }
+
+    invariant every closing in closings { layout.hubs.has(closing.hub) }
+
+    proof within_budget(task, nodes[..at + 1])
     if not task.must_serve(visit.node) { continue }
     demand = task.demand[visit.node]
     nearest = nearest_trip(layout, visit.node)
+    proof under_ceiling(task, visit.node, max(nearest.distance - visit.distance, 0))
     saving += demand * max(nearest.distance - visit.distance, 0)
     if nearest.distance > @range {
       too_far -= 1
@@ -66,25 +97,47 @@ pub fn Forecast.spares(self, task: Task, layout: Layout, catchment: [Visit]) -> 
 
     // If this node's hub closed, it would go to the site, in place of what was forecast.
     edit closing = closings[position(@positions, nearest.hub)]
+    proof under_ceiling(task, visit.node, max(visit.distance - nearest.distance, 0))
     closing.detour += demand * max(visit.distance - nearest.distance, 0)
     if within(layout.choices[visit.node].second, @range) is some(second) {
+      proof under_ceiling(task, visit.node, second.distance - nearest.distance)
       closing.detour -= demand * (second.distance - nearest.distance)
     } else {
       closing.stranded -= 1
     }
   }
 
+  proof within_budget(task, nodes)
   if too_far > 0 { return [] }
   closings.retain(closing => closing.stranded == 0)
   closings.map(closing => Spare { hub: closing.hub, change: closing.detour - saving })
 }
 
 fn nearest_trip(layout: Layout, node: Int) -> Trip {
+  proved require 0 <= node < layout.choices.size, layout.choices[node].nearest is not none
+
   layout.choices[node].nearest else panic("the layout serves everyone")
 }
 
-fn position(positions: [Int?], hub: Int) -> Int { positions[hub] else panic("the hub is open") }
+fn position(positions: [Int?], hub: Int) -> Int {
+  proved require 0 <= hub < positions.size, positions[hub] is not none
+
+  positions[hub] else panic("the hub is open")
+}
 
 pub spec fn Forecast.is_about(self, layout: Layout) -> Bool {
-  every closing in @closings { layout.hubs.has(closing.hub) }
+  0 <= @too_far
+    and (every hub in layout.hubs { has_position(@positions, @closings.size, hub) })
+    and every closing in @closings {
+      layout.hubs.has(closing.hub) and closing.is_within(layout.choices.size, max_travel)
+    }
+}
+
+spec fn has_position(positions: [Int?], count: Int, hub: Int) -> Bool {
+  0 <= hub < positions.size and positions[hub] is some(at) and 0 <= at < count
+}
+
+// Limits on its figures, which show that they can't overflow.
+spec fn Closing.is_within(self, nodes: Int, travel: Int) -> Bool {
+  -nodes <= @stranded <= nodes and -travel <= @detour <= travel
 }

@@ -3,8 +3,6 @@
 // It's Dijkstra's algorithm with two labels for each node. Opening or closing a hub only searches
 // the part of the network that changes, so no table of all distances is ever needed.
 
-must not panic
-
 part proofs/layout
 
 import ./network { Link, Network, has_link }

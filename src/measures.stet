@@ -1,11 +1,12 @@
 // How good a layout is.
 
-import ./layout { Layout, Trip }
+import ./layout { Layout, Trip, choices_are_nearest }
 import ./problem { Goal }
-import ./task { Task }
+import ./task { Task, demand_at, under_ceiling, within_budget }
 
 // The number that the goal makes small.
 pub fn objective(task: Task, layout: Layout) -> Int {
+  proved require layout.is_settled(task.network)
   claim is_score(task, layout, result)
 
   match task.goal {
@@ -19,6 +20,7 @@ pub data Worst { node: Int, distance: Int }
 
 // A tie goes to the lower node.
 pub fn worst_served(task: Task, layout: Layout) -> Worst? {
+  proved require layout.is_settled(task.network)
   claim is_worst(task.demand, task.trips(layout), task.demand.size, result)
 
   var worst: Worst? = none
@@ -32,13 +34,20 @@ pub fn worst_served(task: Task, layout: Layout) -> Worst? {
 }
 
 pub fn total_trip(task: Task, layout: Layout) -> Int {
-  claim result == travel(task.demand, task.trips(layout), task.demand.size)
+  proved require layout.is_settled(task.network)
+  claim result == travel(task.demand, task.trips(layout), task.demand.size) and result >= 0
 
+  proof choices_are_nearest(layout, task.network)
   var total = 0
   for node, demand in task.demand {
     invariant total == travel(task.demand, task.trips(layout), node)
+    invariant 0 <= total <= range_list(0, node).sum(done => task.ceiling(done))
 
-    if task.trip(layout, node) is some(trip) { total += demand * trip.distance }
+    if task.trip(layout, node) is some(trip) {
+      proof within_budget(task, range_list(0, node + 1))
+      proof under_ceiling(task, node, trip.distance)
+      total += demand * trip.distance
+    }
   }
 
   total
@@ -107,5 +116,3 @@ spec fn trip_length(trips: [Trip?], node: Int) -> Int? { trip_at(trips, node)?.d
 pub spec fn trip_at(trips: [Trip?], node: Int) -> Trip? {
   if 0 <= node < trips.size { trips[node] } else { none }
 }
-
-pub spec fn demand_at(demand: [Int], node: Int) -> Int { demand.get(node) else 0 }

@@ -1,7 +1,5 @@
 // Finds the nodes that a site would matter to, without opening it.
 
-must not panic
-
 part proofs/probe
 
 import ./layout { Layout, choices_are_nearest }

@@ -1,12 +1,10 @@
 // What a caller gets back.
 
 import ./layout { Layout, Trip, choices_are_nearest }
-import ./measures {
-  Worst, demand_at, is_worst, objective, total_trip, travel, trip_at, worst_served,
-}
+import ./measures { Worst, is_worst, objective, total_trip, travel, trip_at, worst_served }
 import ./problem { Goal }
 import ./swaps { Swap }
-import ./task { Task, within }
+import ./task { Task, demand_at, under_ceiling, within, within_budget }
 
 pub data Placement {
   // The existing hubs and the new ones, in order of their nodes.
@@ -94,7 +92,7 @@ pub fn describe(task: Task, layout: Layout, take swaps: List<Swap>) -> Placement
 }
 
 fn describe_hubs(task: Task, nodes: [Int], trips: [Trip?], backups: [Trip?]) -> List<Hub> {
-  proved require trips.size == task.demand.size, backups.size == trips.size
+  proved require are_choices(task, trips, backups)
   proved require nodes.all_distinct(node => node), every node in nodes { 0 <= node < trips.size }
   proved require every trip in trips {
     if trip is some(found) { nodes.has(found.hub) }
@@ -112,28 +110,29 @@ fn describe_hubs(task: Task, nodes: [Int], trips: [Trip?], backups: [Trip?]) -> 
     node,
     is_existing: task.existing.has(node),
     users: users[node],
-    demand: users[node].sum(user => task.demand[user]),
-    loss: loss_of(task.demand, trips, backups, node, users[node], longest_elsewhere(leaders, node)),
+    demand: total_demand(task, users[node]),
+    loss: loss_of(task, trips, backups, node, users[node], longest_elsewhere(leaders, node)),
   })
 }
 
 // `elsewhere` is the longest trip to any other hub.
 fn loss_of(
-  demand: [Int],
+  task: Task,
   trips: [Trip?],
   backups: [Trip?],
   hub: Int,
   users: [Int],
   elsewhere: Int,
 ) -> Loss {
-  proved require trips.size == demand.size, backups.size == trips.size
-  proved require users == users_of(trips, hub), is_longest_elsewhere(demand, trips, hub, elsewhere)
-  claim result.is_true_to(demand, trips, backups, hub)
+  proved require are_choices(task, trips, backups)
+  proved require users == users_of(trips, hub),
+    is_longest_elsewhere(task.demand, trips, hub, elsewhere)
+  claim result.is_true_to(task.demand, trips, backups, hub)
 
   Loss {
     stranded: users.filter(user => backups[user] is none),
-    extra_trip: extra_trip(demand, trips, backups, users),
-    worst_trip: max(longest_trip(demand, backups, users), elsewhere),
+    extra_trip: extra_trip(task, trips, backups, users),
+    worst_trip: max(longest_trip(task.demand, backups, users), elsewhere),
   }
 }
 
@@ -158,23 +157,24 @@ fn two_longest(demand: [Int], trips: [Trip?], hubs: [Int], users: [List<Int>]) -
     prove users[trips[node]?.hub else 0].has(node)
   }
 
-  ranked = longest.sorted_by(trip => -trip.distance)
+  ranked = longest.sorted_by(trip => trip.distance)
   prove ranked.all_distinct(trip => trip.hub)
   prove every lost: Int {
     every entry in ranked {
-      entry.hub == lost or entry.distance <= longest_elsewhere(ranked.first_items(2), lost)
+      entry.hub == lost or entry.distance <= longest_elsewhere(ranked.last_items(2), lost)
     }
   }
 
-  ranked.first_items(2)
+  ranked.last_items(2)
 }
 
 fn longest_elsewhere(leaders: [Trip], lost: Int) -> Int {
-  leaders.first_where(trip => trip.hub != lost)?.distance else 0
+  leaders.last_where(trip => trip.hub != lost)?.distance else 0
 }
 
 // The longest of these nodes' trips that anyone makes, or 0 if there is none.
 fn longest_trip(demand: [Int], trips: [Trip?], nodes: [Int]) -> Int {
+  proved require trips.size == demand.size, every node in nodes { 0 <= node < trips.size }
   claim every node in nodes {
     if demand_at(demand, node) > 0 and trip_at(trips, node) is some(trip) {
       trip.distance <= result
@@ -189,16 +189,35 @@ fn longest_trip(demand: [Int], trips: [Trip?], nodes: [Int]) -> Int {
 }
 
 // How much farther these nodes would go to their backups. A stranded node makes no detour.
-fn extra_trip(demand: [Int], trips: [Trip?], backups: [Trip?], nodes: [Int]) -> Int {
-  claim result == nodes.sum(node => detour(demand, trips, backups, node))
+fn extra_trip(task: Task, trips: [Trip?], backups: [Trip?], nodes: [Int]) -> Int {
+  proved require are_choices(task, trips, backups), are_nodes(task, nodes)
+  claim result == nodes.sum(node => detour(task.demand, trips, backups, node))
 
   var total = 0
   for at, node in nodes {
-    invariant total == nodes[..at].sum(done => detour(demand, trips, backups, done))
+    invariant total == nodes[..at].sum(done => detour(task.demand, trips, backups, done))
+    invariant 0 <= total <= nodes[..at].sum(done => task.ceiling(done))
 
     if trips[node] is some(usual) and backups[node] is some(longer) {
-      total += demand[node] * (longer.distance - usual.distance)
+      proof within_budget(task, nodes[..at + 1])
+      proof under_ceiling(task, node, longer.distance - usual.distance)
+      total += task.demand[node] * (longer.distance - usual.distance)
     }
+  }
+
+  total
+}
+
+fn total_demand(task: Task, nodes: [Int]) -> Int {
+  proved require are_nodes(task, nodes)
+  claim result == nodes.sum(node => demand_at(task.demand, node))
+
+  var total = 0
+  for at, node in nodes {
+    invariant total == nodes[..at].sum(done => demand_at(task.demand, done)) and total >= 0
+
+    proof within_budget(task, nodes[..at + 1])
+    total += task.demand[node]
   }
 
   total
@@ -206,6 +225,10 @@ fn extra_trip(demand: [Int], trips: [Trip?], backups: [Trip?], nodes: [Int]) -> 
 
 // Item n lists the nodes whose trips end at node n.
 fn users_by_node(trips: [Trip?]) -> List<List<Int>> {
+  proved require every trip in trips {
+    if trip is some(found) { 0 <= found.hub < trips.size }
+  }
+
   claim are_users(result, trips)
 
   var users = List.filled(trips.size, List<Int>())
@@ -259,6 +282,8 @@ pub spec fn Hub.is_true_to(self, demand: [Int], trips: [Trip?], backups: [Trip?]
 }
 
 pub spec fn users_of(trips: [Trip?], hub: Int) -> [Int] {
+  claim result.all_distinct(node => node) and every node in result { 0 <= node < trips.size }
+
   range_list(0, trips.size).filter(node => trip_at(trips, node)?.hub == hub)
 }
 
@@ -292,6 +317,22 @@ spec fn detour(demand: [Int], trips: [Trip?], backups: [Trip?], node: Int) -> In
   usual = trip_at(trips, node) else return 0
   longer = trip_at(backups, node) else return 0
   demand_at(demand, node) * (longer.distance - usual.distance)
+}
+
+spec fn are_nodes(task: Task, nodes: [Int]) -> Bool {
+  nodes.all_distinct(node => node) and every node in nodes { 0 <= node < task.demand.size }
+}
+
+// No distance is negative or too long, and a backup is no nearer than the trip.
+spec fn are_choices(task: Task, trips: [Trip?], backups: [Trip?]) -> Bool {
+  trips.size == task.demand.size and backups.size == trips.size and every node, trip in trips {
+    if trip is some(usual) {
+      0
+        <= usual.distance
+        <= (backups[node]?.distance else usual.distance)
+        <= task.network.total_length
+    }
+  }
 }
 
 spec fn are_users(users: [List<Int>], trips: [Trip?]) -> Bool {

@@ -43,7 +43,7 @@ pub fn improve(task: Task, edit layout: Layout) -> List<Swap> {
 }
 
 fn shorten_total(task: Task, edit layout: Layout, edit probe: Probe, resume_at: Int) -> Swap? {
-  proved require task.allows(layout), probe.is_ready(task.demand.size)
+  proved require task.allows(layout), task.serves_all(layout), probe.is_ready(task.demand.size)
   claim probe.is_ready(task.demand.size)
   claim is_step(task, old layout, layout, result)
   claim if result is some(swap) {
@@ -63,7 +63,7 @@ fn shorten_total(task: Task, edit layout: Layout, edit probe: Probe, resume_at: 
 // Of the swaps that shorten the worst trip, makes the one that leaves the least total. That keeps
 // hubs central, where taking the first one found gets stuck with a worst trip up to a third longer.
 fn shorten_worst(task: Task, edit layout: Layout, edit probe: Probe) -> Swap? {
-  proved require task.allows(layout), probe.is_ready(task.demand.size)
+  proved require task.allows(layout), task.serves_all(layout), probe.is_ready(task.demand.size)
   claim probe.is_ready(task.demand.size)
   claim is_step(task, old layout, layout, result)
   claim if result is some(swap) {
@@ -90,7 +90,7 @@ fn cheapest(spares: [Spare]) -> Spare? { spares.min_by(spare => spare.change) }
 
 // Closes a hub that isn't needed, or else replaces two hubs with one.
 fn save_a_hub(task: Task, edit layout: Layout, edit probe: Probe, resume_at: Int) -> Swap? {
-  proved require task.allows(layout), probe.is_ready(task.demand.size)
+  proved require task.allows(layout), task.serves_all(layout), probe.is_ready(task.demand.size)
   claim probe.is_ready(task.demand.size)
   claim is_step(task, old layout, layout, result)
   claim if result is some(swap) {
@@ -135,8 +135,8 @@ fn spares_with(
   edit probe: Probe,
   site: Int,
 ) -> List<Spare> {
-  proved require forecast.is_about(layout), task.allows(layout), task.sites.has(site)
-  proved require probe.is_ready(task.demand.size)
+  proved require task.allows(layout), task.serves_all(layout), forecast.is_about(layout)
+  proved require task.sites.has(site), probe.is_ready(task.demand.size)
   claim probe.is_ready(task.demand.size)
   claim every spare in result { is_movable(task, layout, spare.hub) }
 

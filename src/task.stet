@@ -1,8 +1,10 @@
 // A problem that has been checked, with what every stage of the search needs to know about it.
 
+part proofs/task
+
 import ./layout { Layout, Trip, choices_are_nearest }
 import ./network { Network }
-import ./problem { Goal, Problem, Refusal }
+import ./problem { Goal, Problem, Refusal, max_travel }
 import ./routes { has_route }
 
 pub type Task {
@@ -19,11 +21,14 @@ pub type Task {
   claim every site in @sites { not @existing.has(site) }
   claim every site in @sites { 0 <= site < @demand.size }
   claim every hub in @existing { 0 <= hub < @demand.size }
+  claim every amount in @demand { amount >= 0 }
+  claim @demand.sum() <= max_travel and @demand.sum() * @network.total_length <= max_travel
   claim every node, best in @ideal {
     if best is some(trip) {
       (@sites.has(trip.hub) or @existing.has(trip.hub))
         and has_route(@network.edges, trip.hub, node, trip.distance)
         and @goal.allows(trip.distance)
+        and trip.distance <= @network.total_length
     }
   }
 
@@ -66,15 +71,23 @@ pub fn within(trip: Trip?, range: Int) -> Trip? {
   if trip is some(found) and found.distance <= range { found } else { none }
 }
 
-pub fn Task.must_serve(self, node: Int) -> Bool { @ideal[node] is not none }
+pub fn Task.must_serve(self, node: Int) -> Bool {
+  require 0 <= node < @ideal.size
+
+  @ideal[node] is not none
+}
 
 // The trip that a node makes, or none if it's unserved.
 pub fn Task.trip(self, layout: Layout, node: Int) -> Trip? {
+  require 0 <= node < layout.choices.size
+
   within(layout.choices[node].nearest, @goal.range())
 }
 
 // Whether a node has to be served, and isn't.
 pub fn Task.is_waiting(self, layout: Layout, node: Int) -> Bool {
+  require 0 <= node < @ideal.size, node < layout.choices.size
+
   @must_serve(node) and @trip(layout, node) is none
 }
 
@@ -131,3 +144,5 @@ pub spec fn Task.allowed(self, trip: Trip?) -> Trip? {
 pub spec fn Task.trips(self, layout: Layout) -> [Trip?] {
   layout.choices.map(choices => @allowed(choices.nearest))
 }
+
+pub spec fn demand_at(demand: [Int], node: Int) -> Int { demand.get(node) else 0 }

@@ -199,6 +199,8 @@ pub proof fn choices_are_nearest(layout: Layout, network: Network) {
   require layout.is_settled(network)
   claim layout.choices.size == network.links.size
   claim every node, own in layout.choices { own.are_nearest(network.edges, layout.hubs, node) }
+  claim every own in layout.choices { own.are_within(network.total_length) }
+  claim every hub in layout.hubs { 0 <= hub < network.links.size }
 
   prove every node in 0..layout.choices.size {
     every hub in layout.hubs {
