@@ -3,7 +3,7 @@
 
 pub module
 
-must only panic explicitly
+must not panic
 
 import ./src/layout
 import ./src/measures
@@ -29,6 +29,8 @@ pub type Swap = swaps.Swap
 
 // Chooses sites for new hubs. The same problem and goal always give the same placement.
 pub fn place(problem: Problem, goal: Goal) -> Placement fails Refusal {
+  claim never panics
+  claim terminates
   claim if succeeds { rules.assigns_nearest(problem, goal, result) }
   claim if succeeds { rules.keeps_existing_hubs(problem, result) }
   claim if succeeds { rules.uses_permitted_sites(problem, result) }

@@ -155,7 +155,6 @@ fn Layout.settle(edit self, network: Network, take queue: Heap<Notice>) {
   proved require are_true(network, @hubs, @choices),
     is_spreading(network, @choices, queue.items(), none)
   proved require are_for_nodes(queue.items(), @choices.size)
-  claim terminates
   claim @is_settled(network) and identical(@hubs, old @hubs)
   claim only_improved(old @choices, @choices)
 

@@ -7,8 +7,9 @@ import ./task { Task, demand_at, under_ceiling, within_budget }
 // The number that the goal makes small.
 pub fn objective(task: Task, layout: Layout) -> Int {
   proved require layout.is_settled(task.network)
-  claim is_score(task, layout, result)
+  claim is_score(task, layout, result) and result >= -task.existing.size
 
+  proof choices_are_nearest(layout, task.network)
   match task.goal {
     :shortest_worst(_) => worst_served(task, layout)?.distance else 0
     :shortest_total(_) => total_trip(task, layout)

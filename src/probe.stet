@@ -60,7 +60,6 @@ fn Probe.search(edit self, network: Network, start: Int, limit: Int, matters: fn
   claim @is_ready(network.links.size) and are_visits_in(network, @visits)
   claim has_reached(@distances, start, 0, limit, matters)
   claim have_spread(network, @distances, @visits, limit, matters)
-  claim terminates
 
   @reset()
   @reach(network, Visit { node: start, distance: 0 }, limit, matters)

@@ -2,7 +2,7 @@
 
 part proofs/seeding
 
-import ./layout { Layout, choices_are_nearest, connected_is_served }
+import ./layout { Layout, choices_are_nearest, connected_is_served, no_more_hubs_than_nodes }
 import ./probe { Probe }
 import ./problem { Refusal }
 import ./routes { is_connected, route_connects, same_piece, way_back }
@@ -23,11 +23,13 @@ pub fn farthest_first(task: Task, count: Int) -> Layout fails Refusal {
     invariant task.allows(layout)
     invariant are_apart(task, layout.hubs)
       or (task.serves_all(layout) and layout.hubs.size <= task.existing.size + count)
+    decreases task.demand.size - layout.hubs.size
 
     site = site_for_farthest(task, layout) else break
     spec before = layout
     layout.open(task.network, site)
     proof first_in_its_piece(task, before, layout, site)
+    proof no_more_hubs_than_nodes(layout, task.network)
   }
 
   needed = task.new_hub_count(layout)
@@ -37,16 +39,20 @@ pub fn farthest_first(task: Task, count: Int) -> Layout fails Refusal {
 
 // The best site for the farthest node whose trip could be shorter. A node with no hub is farthest.
 fn site_for_farthest(task: Task, layout: Layout) -> Int? {
-  proved require layout.choices.size == task.demand.size
+  proved require task.allows(layout)
   claim if result is some(site) {
-    (task.sites.has(site) or task.existing.has(site))
+    task.sites.has(site)
+      and not layout.hubs.has(site)
       and (task.serves_all(layout) or is_awaited(task, layout, site))
   } else {
     task.serves_all(layout)
   }
 
+  proof choices_are_nearest(layout, task.network)
   var site: Int? = none, farthest = 0
   for node, best in task.ideal {
+    invariant if site is some(found) { task.sites.has(found) and not layout.hubs.has(found) }
+
     ideal = best else continue
     trip = task.trip(layout, node) else return ideal.hub
     if trip.distance > ideal.distance and trip.distance > farthest {
@@ -70,9 +76,15 @@ pub fn greedy_cover(task: Task) -> Layout {
 
   var layout = Layout(task.network, task.existing.keys()), probe = Probe(task.demand.size)
   var bids = Heap.of(task.sites.map(site => Bid { site, gain: Int.max_value() }), is_better)
+  proof choices_are_nearest(layout, task.network)
   while not task.is_met_by(layout) {
+    invariant task.allows(layout) and probe.is_ready(task.demand.size)
+    invariant are_bids(task, bids.items()) and have_bid(task, layout, bids.items(), none)
+    decreases bids.size
+
     site = best_bidder(task, layout, edit bids, edit probe)
     layout.open(task.network, site)
+    proof choices_are_nearest(layout, task.network)
   }
 
   layout
@@ -80,18 +92,19 @@ pub fn greedy_cover(task: Task) -> Layout {
 
 // Counts the best bid again until one turns out to be current, and removes that one.
 fn best_bidder(task: Task, layout: Layout, edit bids: Heap<Bid>, edit probe: Probe) -> Int {
-  proved require task.allows(layout), probe.is_ready(task.demand.size)
-  proved require every bid in bids.items() { task.sites.has(bid.site) }
-  claim task.sites.has(result) and every bid in bids.items() { task.sites.has(bid.site) }
-  claim probe.is_ready(task.demand.size)
+  proved require task.allows(layout), not task.serves_all(layout), probe.is_ready(task.demand.size)
+  proved require are_bids(task, bids.items()), have_bid(task, layout, bids.items(), none)
+  claim task.sites.has(result) and probe.is_ready(task.demand.size) and bids.size < old bids.size
+  claim are_bids(task, bids.items()) and have_bid(task, layout, bids.items(), result)
 
   loop {
-    invariant every bid in bids.items() { task.sites.has(bid.site) }
+    invariant are_bids(task, bids.items()) and have_bid(task, layout, bids.items(), none)
+    decreases bids.items().sum(bid => bid.gain)
 
     bid = bids.pop(is_better) else panic("a waiting node has a site in range")
     probe.visit_catchment(task.network, layout, bid.site, task.goal.range())
     gain = probe.visits.count(visit => task.is_waiting(layout, visit.node))
-    if gain == bid.gain { return bid.site }
+    if gain >= bid.gain { return bid.site }
     if gain > 0 { bids.push(Bid { site: bid.site, gain }, is_better) }
   }
 }

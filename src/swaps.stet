@@ -24,6 +24,7 @@ pub fn improve(task: Task, edit layout: Layout) -> List<Swap> {
     // The layout keeps the rules after every swap, and not just after the last.
     invariant task.allows(layout) and task.serves_all(layout)
     invariant is_history(task, swaps, layouts, layout)
+    decreases objective(task, layout) + task.existing.size
 
     found = match task.goal {
       :shortest_worst(_) => shorten_worst(task, edit layout, edit probe)

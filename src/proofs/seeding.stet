@@ -1,4 +1,5 @@
-// Why farthest first opens just one hub in each piece of the network, until everyone is served.
+// Why farthest first opens just one hub in each piece of the network, until everyone is served,
+// and why greedy covering never runs out of bids.
 
 part of seeding
 
@@ -23,5 +24,18 @@ proof fn first_in_its_piece(task: Task, before: Layout, after: Layout, site: Int
     if is_connected(edges, site, hub) { way_back(edges, site, hub) }
     same_piece(edges, hub, site, node)
     if is_connected(edges, hub, node) { connected_is_served(before, task.network, hub, node) }
+  }
+}
+
+spec fn are_bids(task: Task, bids: [Bid]) -> Bool {
+  every bid in bids { task.sites.has(bid.site) and bid.gain > 0 }
+}
+
+// The best site for each waiting node is still bidding, unless it has just won.
+spec fn have_bid(task: Task, layout: Layout, bids: [Bid], winner: Int?) -> Bool {
+  layout.choices.size == task.ideal.size and every node, best in task.ideal {
+    if best is some(ideal) and task.allowed(layout.choices[node].nearest) is none {
+      winner == ideal.hub or any bid in bids { bid.site == ideal.hub }
+    }
   }
 }
