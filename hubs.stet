@@ -41,7 +41,7 @@ pub fn place(problem: Problem, goal: Goal) -> Placement fails Refusal {
   claim if succeeds { rules.foresees_losses(problem, goal, result) }
   claim if succeeds { swaps.descend_to(result.swaps, result.objective) }
   claim if succeeds { rules.has_true_swaps(problem, goal, result) }
-  claim if succeeds { problem.is_valid(goal) }
+  claim if not problem.is_valid(goal) { fails refusal and problem.deserves(goal, refusal) }
   claim if problem.is_valid(goal) {
     succeeds or (fails :too_few_hubs(needed) and rules.is_too_few(problem, goal, needed))
   }

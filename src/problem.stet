@@ -53,6 +53,7 @@ pub const max_travel = 1_000_000_000_000_000_000
 // Fails with the first thing that's wrong.
 pub fn Problem.check(self, goal: Goal) fails Refusal {
   claim succeeds == @is_valid(goal)
+  claim if fails refusal { @deserves(goal, refusal) }
 
   for edge in @edges {
     @check_node(edge.from)
@@ -103,8 +104,33 @@ pub spec fn Problem.is_valid(self, goal: Goal) -> Bool {
     and (if @sites is :only(sites) {
       every site in sites { 0 <= site < size }
     })
-    and goal.amount() >= 0
+    and not goal.is_negative()
     and @is_small_enough()
+}
+
+// What the refusal says is true of this problem, and is a reason for it not to be valid.
+pub spec fn Problem.deserves(self, goal: Goal, refusal: Refusal) -> Bool {
+  match refusal {
+    :no_such_node(node) => not (0 <= node < @demand.size) and @mentions(node)
+    :negative_length(edge) => @edges.has(edge) and edge.length < 0
+    :negative_demand(node) => 0 <= node < @demand.size and @demand[node] < 0
+    :negative_goal => goal.is_negative()
+    :too_large => not @is_small_enough()
+    :too_few_hubs(_) => false
+  }
+}
+
+spec fn Problem.mentions(self, node: Int) -> Bool {
+  @existing.has(node)
+    or (@sites is :only(sites) and sites.has(node))
+    or any edge in @edges { edge.from == node or edge.to == node }
+}
+
+spec fn Goal.is_negative(self) -> Bool {
+  match self {
+    :shortest_worst(count) | :shortest_total(count) => count < 0
+    :cover_within(range) => range < 0
+  }
 }
 
 pub spec fn Problem.is_small_enough(self) -> Bool {

@@ -34,6 +34,7 @@ pub type Task {
 
 pub fn Task.new(problem: Problem, goal: Goal) -> Task fails Refusal {
   claim succeeds == problem.is_valid(goal)
+  claim if fails refusal { problem.deserves(goal, refusal) }
   claim if succeeds { result.is_for(problem, goal) }
 
   problem.check(goal)
