@@ -13,6 +13,7 @@ import ./src/rules
 import ./src/seeding
 import ./src/swaps
 import ./src/task { Task }
+import ./src/usage
 
 pub type Edge = problem.Edge
 pub type Sites = problem.Sites
@@ -21,8 +22,8 @@ pub type Goal = problem.Goal
 pub type Refusal = problem.Refusal
 
 pub type Placement = report.Placement
-pub type Hub = report.Hub
-pub type Loss = report.Loss
+pub type Hub = usage.Hub
+pub type Loss = usage.Loss
 pub type Trip = layout.Trip
 pub type Worst = measures.Worst
 pub type Swap = swaps.Swap
@@ -31,6 +32,8 @@ pub type Swap = swaps.Swap
 pub fn place(problem: Problem, goal: Goal) -> Placement fails Refusal {
   claim never panics
   claim terminates
+
+  // A placement keeps the rules, and all that it reports is true.
   claim if succeeds { rules.assigns_nearest(problem, goal, result) }
   claim if succeeds { rules.keeps_existing_hubs(problem, result) }
   claim if succeeds { rules.uses_permitted_sites(problem, result) }
@@ -41,6 +44,8 @@ pub fn place(problem: Problem, goal: Goal) -> Placement fails Refusal {
   claim if succeeds { rules.foresees_losses(problem, goal, result) }
   claim if succeeds { swaps.descend_to(result.swaps, result.objective) }
   claim if succeeds { rules.has_true_swaps(problem, goal, result) }
+
+  // A problem is refused just when it has to be, and for a true reason.
   claim if not problem.is_valid(goal) { fails refusal and problem.deserves(goal, refusal) }
   claim if problem.is_valid(goal) {
     succeeds or (fails :too_few_hubs(needed) and rules.is_too_few(problem, goal, needed))

@@ -1,5 +1,6 @@
 import ../tests/samples { road }
 import ./problem { Goal, Problem }
+import ./usage { Loss }
 
 fn described(problem: Problem, goal: Goal, hubs: [Int]) -> Placement {
   task = Task(problem, goal)

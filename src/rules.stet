@@ -7,9 +7,10 @@ import ./measures { is_objective, is_worst, travel }
 import ./routes { empty_route, has_route, is_connected, route_connects, same_piece, way_back }
 import ./seeding { are_apart, has_customer, is_sparse, takes }
 import ./problem { Goal, Problem }
-import ./report { Placement, are_in_order, describes, trip_without }
+import ./report { Placement, are_in_order, describes }
 import ./swaps { History, Swap, has_history, is_history }
 import ./task { Task }
+import ./usage { trip_without }
 
 pub spec fn keeps_existing_hubs(problem: Problem, placement: Placement) -> Bool {
   every node in problem.existing { placement.has_hub(node) }
