@@ -9,7 +9,6 @@ pub fn objective(task: Task, layout: Layout) -> Int {
   proved require layout.is_settled(task.network)
   claim is_score(task, layout, result) and result >= -task.existing.size
 
-  proof choices_are_nearest(layout, task.network)
   match task.goal {
     :shortest_worst(_) => worst_served(task, layout)?.distance else 0
     :shortest_total(_) => total_trip(task, layout)

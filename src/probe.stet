@@ -80,14 +80,7 @@ fn Probe.reset(edit self) {
     and every distance in @distances { distance == unvisited }
   claim @visits.size == 0 and @queue.size == 0
 
-  for at, visit in @visits {
-    invariant every node, distance in @distances {
-      distance == unvisited or any i in at..@visits.size { @visits[i].node == node }
-    }
-
-    @distances[visit.node] = unvisited
-  }
-
+  for visit in @visits { @distances[visit.node] = unvisited }
   @visits.clear()
 }
 

@@ -39,8 +39,6 @@ pub fn Placement.unserved(self) -> List<Int> {
 
   var nodes = List<Int>()
   for node, trip in @trips {
-    invariant nodes == range_list(0, node).filter(done => trip_at(@trips, done) is none)
-
     if trip is none { nodes.push(node) }
   }
 

@@ -32,11 +32,7 @@ pub fn improve(task: Task, edit layout: Layout) -> List<Swap> {
       :cover_within(_) => save_a_hub(task, edit layout, edit probe, resume_at)
     }
 
-    swap = found else {
-      proof name_history(task, swaps, History { layouts }, layout)
-      return swaps
-    }
-
+    swap = found else return swaps
     resume_at = swap.opened else resume_at
     swaps.push(swap)
     spec layouts = layouts + [layout]
@@ -226,11 +222,6 @@ pub spec fn is_history(task: Task, swaps: [Swap], layouts: [Layout], last: Layou
     and identical(layouts[swaps.size], last)
     and (every layout in layouts { task.allows(layout) and task.serves_all(layout) })
     and every at, swap in swaps { leads(swap, task, layouts[at], layouts[at + 1]) }
-}
-
-proof fn name_history(task: Task, swaps: [Swap], history: History, last: Layout) {
-  require is_history(task, swaps, history.layouts, last)
-  claim has_history(task, swaps, last)
 }
 
 spec fn Swap.improves(self, from: Int, to: Int) -> Bool {

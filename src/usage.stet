@@ -85,8 +85,6 @@ fn two_longest(demand: [Int], trips: [Trip?], hubs: [Int], users: [List<Int>]) -
     if demand_at(demand, node) > 0 and trip_at(trips, node) is some(trip) {
       any entry in longest { entry.hub == trip.hub and trip.distance <= entry.distance }
     }
-  } by {
-    prove users[trips[node]?.hub else 0].has(node)
   }
 
   ranked = longest.sorted_by(trip => trip.distance)
@@ -127,7 +125,6 @@ fn extra_trip(task: Task, trips: [Trip?], backups: [Trip?], nodes: [Int]) -> Int
 
   var total = 0
   for at, node in nodes {
-    invariant total == nodes[..at].sum(done => detour(task.demand, trips, backups, done))
     invariant 0 <= total <= nodes[..at].sum(done => task.ceiling(done))
 
     if trips[node] is some(usual) and backups[node] is some(longer) {

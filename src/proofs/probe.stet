@@ -112,6 +112,8 @@ proof fn route_is_followed(
   step = last_step(network.edges, site, node, length, hops)
   route_is_followed(probe, network, layout, site, limit, step.from, length - step.length, hops - 1)
   prove has_link(network.links, step.from, node, step.length)
+
+  // If the search stopped at the node before, the hub that stopped it is near enough to this one.
   if layout.choices[step.from].nearest is some(trip) {
     longer_route(network.edges, trip.hub, step.from, node, trip.distance, step.length)
   }

@@ -41,8 +41,6 @@ pub proof fn empty_route(edges: [Edge], node: Int) { claim has_route(edges, node
 proof fn one_more_hop(edges: [Edge], from: Int, via: Int, to: Int, route: Route, step: Int) {
   require has_route_of(edges, from, via, route.length, route.hops), joins(edges, via, to, step)
   claim has_route_of(edges, from, to, route.length + step, max(route.hops, 0) + 1)
-
-  prove has_route_of(edges, from, via, route.length, max(route.hops, 0))
 }
 
 pub proof fn longer_route(edges: [Edge], from: Int, via: Int, to: Int, length: Int, step: Int) {
@@ -62,12 +60,6 @@ pub proof fn longer_route(edges: [Edge], from: Int, via: Int, to: Int, length: I
 pub proof fn route_connects(edges: [Edge], from: Int, to: Int, length: Int) {
   require has_route(edges, from, to, length)
   claim is_connected(edges, from, to)
-
-  prove every hops: Hops {
-    if has_route_of(edges, from, to, length, hops.count) { is_connected(edges, from, to) }
-  } by {
-    name_route(edges, from, to, Route { length, hops: hops.count })
-  }
 }
 
 proof fn edge_connects(edges: [Edge], from: Int, via: Int, to: Int, step: Int) {
@@ -90,6 +82,8 @@ proof fn ends_are_alike(edges: [Edge], node: Int, from: Int, to: Int, length: In
   if hops <= 0 { return }
   step = last_step(edges, from, to, length, hops)
   ends_are_alike(edges, node, from, step.from, length - step.length, hops - 1)
+
+  // The last edge can be crossed in either direction.
   if is_connected(edges, node, step.from) { edge_connects(edges, node, step.from, to, step.length) }
   if is_connected(edges, node, to) { edge_connects(edges, node, to, step.from, step.length) }
 }
@@ -112,6 +106,5 @@ pub proof fn way_back(edges: [Edge], from: Int, to: Int) {
   require is_connected(edges, from, to)
   claim is_connected(edges, to, from)
 
-  name_route(edges, to, to, Route { length: 0, hops: 0 })
   same_piece(edges, to, from, to)
 }

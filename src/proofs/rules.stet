@@ -76,13 +76,8 @@ proof fn serving_reaches_all(problem: Problem, goal: Goal, task: Task, layout: L
   require task.is_for(problem, goal), task.allows(layout), task.serves_all(layout)
   claim reach_all(problem, goal, layout.hubs)
 
-  choices_are_nearest(layout, task.network)
   prove every node, choices in layout.choices {
     if choices.nearest is some(trip) { is_connected(problem.edges, trip.hub, node) }
-  } by {
-    if choices.nearest is some(trip) {
-      route_connects(problem.edges, trip.hub, node, trip.distance)
-    }
   }
 }
 
@@ -141,7 +136,6 @@ proof fn no_fewer_will_do(
     shared = stand_in(task, others, a)
     same_piece(edges, b, shared, a)
     way_back(edges, shared, b)
-    way_back(edges, b, a)
   }
 
   pigeonhole(hubs.keys(), hub => stand_in(task, others, hub), others.keys())

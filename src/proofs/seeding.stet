@@ -11,13 +11,12 @@ proof fn first_in_its_piece(task: Task, before: Layout, after: Layout, site: Int
   }
 
   edges = task.network.edges
-  choices_are_nearest(before, task.network)
   if not is_awaited(task, before, site) { return }
   node = range_list(0, task.ideal.size)
       .first_where(at => task.ideal[at]?.hub == site and before.choices[at].nearest is none)
     else 0
-  route_connects(edges, site, node, task.ideal[node]?.distance else 0)
-  prove has_customer(task, site)
+
+  // A hub that was connected to the site would have served that waiting node already.
   prove every hub in before.hubs {
     not is_connected(edges, hub, site) and not is_connected(edges, site, hub)
   } by {

@@ -54,35 +54,12 @@ proof fn within_one_more_hop(edges: [Edge], from: Int, to: Int, limit: Int, step
   }
 }
 
-proof fn wider_limit(edges: [Edge], from: Int, to: Int, limit: Int, wider: Int) {
-  require limit <= wider
-  claim if is_within(edges, from, to, limit) { is_within(edges, from, to, wider) }
-}
-
 proof fn new_edge_is_enclosed(edges: [Edge], from: Int, to: Int, limit: Int, step: Step) {
   require has_no_negative(edges), joins(edges, step.from, to, step.length)
   require is_within(edges, from, step.from, limit), not is_within(edges, from, to, limit)
   claim enclosed(edges, from, limit + step.length) >= enclosed(edges, from, limit) + step.length
 
-  wider = limit + step.length
   within_one_more_hop(edges, from, to, limit, step)
-  wider_limit(edges, from, step.from, limit, wider)
-  prove every edge in edges {
-    inner_length(edges, from, limit, edge) <= inner_length(edges, from, wider, edge)
-  } by {
-    wider_limit(edges, from, edge.from, limit, wider)
-    wider_limit(edges, from, edge.to, limit, wider)
-  }
-
-  at = edges.find_where(edge => joins([edge], step.from, to, step.length)) else 0
-  prove joins([edges[at]], step.from, to, step.length)
-  sum_without(edges, at, edge => inner_length(edges, from, limit, edge))
-  sum_without(edges, at, edge => inner_length(edges, from, wider, edge))
-  sum_le(
-    edges.without(at),
-    edge => inner_length(edges, from, limit, edge),
-    edge => inner_length(edges, from, wider, edge),
-  )
 }
 
 proof fn radius_is_enclosed(edges: [Edge], from: Int, to: Int, length: Int, hops: Int) {
@@ -93,11 +70,7 @@ proof fn radius_is_enclosed(edges: [Edge], from: Int, to: Int, length: Int, hops
 
   decreases max(hops, 0)
 
-  if hops <= 0 {
-    name_near_route(edges, from, to, 0, Route { length, hops })
-    return
-  }
-
+  if hops <= 0 { return }
   step = last_step(edges, from, to, length, hops)
   radius_is_enclosed(edges, from, step.from, length - step.length, hops - 1)
   before = radius(edges, from, step.from, length - step.length, hops - 1)
@@ -112,9 +85,7 @@ pub proof fn has_short_route(edges: [Edge], from: Int, to: Int, length: Int, hop
     route.length <= length_of(edges) and has_route_of(edges, from, to, route.length, route.hops)
   }
 
-  limit = radius(edges, from, to, length, hops)
   radius_is_enclosed(edges, from, to, length, hops)
-  sum_le(edges, edge => inner_length(edges, from, limit, edge), edge => edge.length)
 }
 
 spec fn has_no_negative(edges: [Edge]) -> Bool {

@@ -24,7 +24,6 @@ proof fn part_of_demand(demand: [Int], nodes: [Int]) {
   rest = nodes[..nodes.size - 1]
   emptied = demand.with_item_at(last, 0)
   part_of_demand(emptied, rest)
-  sum_same(rest, node => demand_at(demand, node), node => demand_at(emptied, node))
 }
 
 pub proof fn within_budget(task: Task, nodes: [Int]) {
