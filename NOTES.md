@@ -12,7 +12,9 @@
 3. New hubs go only on permitted sites, and there are never more than I asked for.
 4. Every accepted swap makes the objective strictly smaller, and leaves nobody without a hub.
 5. When covering, nobody who's served is out of range, and a node is unserved only if no permitted site or existing hub is in range.
-6. The figures that I'm given are true: the total, the worst-served node, and the cost of losing each hub.
+6. The figures that I'm given are true: the total, the worst-served node, who uses each hub, the cost of losing it, and what each swap did.
+7. A good problem is refused only if no choice of that many hubs could serve everyone in reach.
+8. Every call ends, and doesn't panic or overflow.
 
 ## Other rules
 - A node that's equally near two hubs goes to the one with the lower number. Across an edge of no length, that can take a hub's own node away from it.

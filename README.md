@@ -71,18 +71,36 @@ Memory grows with the nodes and edges, since there's no table of distances. Time
 | 100,000 | 500 to 1,000 | Up to 30 s, in 40 MB |
 
 ## What's proved
-These hold for every call of `place` that returns. The claims are in hubs.stet and src/rules.stet, and measure distance by routes along your own edges.
-- Each served node goes to its nearest hub, and its backup is the nearest of the others. Their distances are those of the shortest routes, and are in range.
-- Every existing hub stays. New hubs are on permitted sites, and there are at most `count`.
+The claims are in hubs.stet and src/rules.stet, and measure distance by routes along your own edges. They hold for every problem and goal.
+
+**Every call of `place` ends, and none panics or overflows.** That doesn't cover running out of memory, or how long a call takes.
+
+A refusal:
+- A bad problem is always refused, and the refusal names something that's really wrong with it.
+- A good problem is refused only with `:too_few_hubs(needed)`, which covering never gives. `needed` is then more than `count`, that many new hubs can serve everyone who has demand and is in reach, and fewer can't.
+
+A placement:
+- Each served node goes to its nearest hub, and its backup is the nearest of the others. Their distances are those of the shortest routes, and are in range. A tie goes to the lower hub.
+- Every existing hub stays. New hubs are on permitted sites, and there are at most `count`. The hubs are listed once each, in order.
 - When covering, a node is unserved only if no permitted site or existing hub is in range. With the other goals, a node that has demand is unserved only if none is connected to it.
-- Every swap strictly lowers the objective, and the last leaves it at `objective`. That, and that nobody loses service, is checked on each swap before it's accepted.
-- `worst`, `total_trip` and `objective` agree with the trips and the hubs.
-- A bad problem is always refused, and a good one only with `:too_few_hubs`, which covering never gives.
+- `worst`, `total_trip`, `objective` and each hub's `users` and `demand` agree with the trips and the hubs. `unserved()` lists just the nodes without a trip, and `new_sites()` has just the new hubs.
+- Each hub's `loss` is what would happen if everyone went to the nearest of the hubs that were left.
+
+Its swaps:
+- Each swap opened and closed just the hubs that it lists, and the last one ends at the placement's hubs. Its `before` and `after` are the true objectives of the hubs that were open before and after it.
+- Before and after each swap, the existing hubs are open, the others are on permitted sites, and everyone who has to be served is.
+- `after` is always less than `before`. That, and that nobody loses service, holds because it's checked on each swap before it's accepted.
 
 ## What's only tested
-Thousands of small problems are compared with a brute-force model, and each goal is run on 10,000 nodes. That covers:
-- each hub's `users`, `demand` and `loss`, `new_sites()` and `unserved()`, and the hubs that a swap lists
-- that no helpful swap is left, and that the worst trip is at most three times the best possible
-- that `:too_few_hubs` comes only when it has to, with the right number, and when you get fewer hubs than `count`
-- how ties are broken
-- that a call ends, and doesn't panic. Indexes and sums that aren't proved safe are checked as it runs.
+The proofs say that an answer is allowed and truly described, and not that it's a good one. These are only tested:
+- that no helpful swap is left
+- that the worst trip is at most three times the best possible
+- that you get fewer hubs than `count` only if no other site would shorten anyone's trip
+- that the first layout is farthest first or greedy, which a few examples check
+- that `new_sites()` is in order, with no repeats
+
+| Test | Its problems | What it checks |
+|-|-|-|
+| tests/against_model.tests | Thousands, of up to 14 nodes | Every field against a brute-force model, `:too_few_hubs`, and the first three points above |
+| test/county.stet | 10,000 nodes in four pieces, with uneven lengths and demand near the limit, about 200 sites, and existing hubs | For each goal, every field and each swap against a separate search, and that no helpful swap is left. Also `:too_few_hubs` |
+| test/large.stet | A grid of 10,000 nodes, with every length and demand 1, and every node permitted | For each goal, every field and each swap against that search. It doesn't look for a helpful swap that's left |
