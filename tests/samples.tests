@@ -27,3 +27,39 @@ pub fn tangle(seed: Int) -> Problem {
     existing: List.filled_by(max(rng.below(5) - 1, 0), _ => rng.below(size)),
   }
 }
+
+// Up to six towns, joined by roads that each pass this many houses. A town may be one more house, a
+// node with great demand, or a crowd of nodes. Some of the roads make loops.
+pub fn countryside(seed: Int, houses: Int) -> Problem {
+  var rng = random.new(u64(seed))
+  towns = 2 + rng.below(5)
+  var problem = Problem { demand: List.filled(towns, 1), edges: [] }
+  for town in 0..towns {
+    match rng.below(3) {
+      0 => problem.demand[town] = 1_000_000
+      1 => for _ in 0..2 * houses { _ = add_house(edit problem, town, 1) }
+      else => {}
+    }
+  }
+
+  for road in 1..towns + rng.below(3) {
+    spacing = 100 + rng.below(900)
+    var from = rng.below(min(road, towns))
+    for _ in 0..houses {
+      from = add_house(edit problem, from, spacing + rng.below(spacing))
+    }
+
+    to = if road < towns { road } else { rng.below(towns) }
+    problem.edges.push(Edge { from, to, length: spacing })
+  }
+
+  problem
+}
+
+// Returns the new node.
+fn add_house(edit problem: Problem, from: Int, length: Int) -> Int {
+  house = problem.demand.size
+  problem.demand.push(1)
+  problem.edges.push(Edge { from, to: house, length })
+  house
+}
