@@ -53,6 +53,13 @@ pub fn Probe.visit_around(edit self, network: Network, node: Int, range: Int) {
   @search(network, node, min(range, network.total_length), _ => true)
 }
 
+// How far the last search went to reach a node, or the largest Int if it didn't visit it.
+pub fn Probe.distance_to(self, node: Int) -> Int {
+  proved require 0 <= node < @distances.size
+
+  @distances[node]
+}
+
 // Dijkstra's algorithm, over just the nodes that are within the limit and pass the test.
 fn Probe.search(edit self, network: Network, start: Int, limit: Int, matters: fn(Visit) -> Bool) {
   proved require @is_ready(network.links.size), 0 <= start < network.links.size

@@ -3,10 +3,11 @@
 // A forecast only proposes a swap. `try_swap` alone changes the layout, after measuring the result.
 
 import ./forecast { Forecast, Spare }
-import ./layout { Layout }
+import ./layout { Choices, Layout, choices_are_nearest }
 import ./measures { is_score, objective, worst_served }
 import ./probe { Probe }
 import ./task { Task }
+import ./usage { users_by_node }
 
 // `before` and `after` are values of the objective.
 pub data Swap { opened: Int?, closed: List<Int>, before: Int, after: Int }
@@ -57,8 +58,13 @@ fn shorten_total(task: Task, edit layout: Layout, edit probe: Probe, resume_at: 
   none
 }
 
-// Of the swaps that shorten the worst trip, makes the one that leaves the least total. That keeps
-// hubs central, where taking the first one found gets stuck with a worst trip up to a third longer.
+// A swap that would shorten the worst trip. `longest` is the longest trip that it would leave among
+// those who now use either the hub that closes or the worst-served node's hub.
+data Offer { site: Int, spare: Spare, longest: Int }
+
+// Makes the offer whose `longest` is least, so that a hub goes to the middle of its users at once.
+// Going by the total would let a city hold a hub back to one node for each swap, and going by the
+// whole network's worst trip would let two far-off hubs hold each other back in the same way.
 fn shorten_worst(task: Task, edit layout: Layout, edit probe: Probe) -> Swap? {
   proved require task.allows(layout), task.serves_all(layout), probe.is_ready(task.demand.size)
   claim probe.is_ready(task.demand.size)
@@ -67,20 +73,59 @@ fn shorten_worst(task: Task, edit layout: Layout, edit probe: Probe) -> Swap? {
     swap.improves(objective(task, old layout), objective(task, layout))
   }
 
-  worst = try worst_served(task, layout)
+  offers = offers_for_worst(task, layout, edit probe)
+  best = try offers.min_by(offer => (offer.longest, offer.spare.change))
+  try_swap(task, edit layout, best.site, [best.spare.hub])
+}
+
+// Each site that would help makes one offer, with the hub whose closing leaves the least total.
+fn offers_for_worst(task: Task, layout: Layout, edit probe: Probe) -> List<Offer> {
+  proved require task.allows(layout), task.serves_all(layout), probe.is_ready(task.demand.size)
+  claim probe.is_ready(task.demand.size)
+  claim every offer in result {
+    is_vacant(task, layout, offer.site) and is_movable(task, layout, offer.spare.hub)
+  }
+
+  proof choices_are_nearest(layout, task.network)
+  worst = worst_served(task, layout) else return []
+  worst_hub = layout.choices[worst.node].nearest?.hub else panic("the worst-served node has a hub")
+  users = users_by_node(layout.choices.map(choices => choices.nearest))
   range = worst.distance - 1
   forecast = Forecast(task, layout, range)
 
   // Only a site that's in range of the worst-served node can help.
   probe.visit_around(task.network, worst.node, range)
   nearby = Set.of(probe.visits.map(visit => visit.node))
-  offers = vacant_sites(task, layout, 0).filter(site => nearby.has(site)).filter_map(site => {
-    spares = spares_with(task, layout, forecast, edit probe, site)
-    (site, try cheapest(spares))
-  })
+  var offers = List<Offer>()
+  for site in vacant_sites(task, layout, 0) {
+    if not nearby.has(site) { continue }
+    spare = cheapest(spares_with(task, layout, forecast, edit probe, site)) else continue
+    longest = max(
+      longest_after(task, layout, probe, spare.hub, users[spare.hub]),
+      longest_after(task, layout, probe, spare.hub, users[worst_hub]),
+    )
 
-  (site, spare) = try offers.min_by(((_, spare)) => spare.change)
-  try_swap(task, edit layout, site, [spare.hub])
+    offers.push(Offer { site, spare, longest })
+  }
+
+  offers
+}
+
+// The longest trip that anyone at these nodes would make, if one hub closed and the site that was
+// last probed opened.
+fn longest_after(task: Task, layout: Layout, probe: Probe, closed: Int, nodes: [Int]) -> Int {
+  proved require layout.choices.size == task.demand.size, probe.is_ready(task.demand.size)
+  proved require every node in nodes { 0 <= node < task.demand.size }
+
+  var longest = 0
+  for node in nodes {
+    if not task.must_serve(node) { continue }
+    Choices { nearest, second } = layout.choices[node]
+    kept = if nearest?.hub == closed { second } else { nearest }
+    longest = max(longest, min(kept?.distance else Int.max_value(), probe.distance_to(node)))
+  }
+
+  longest
 }
 
 fn cheapest(spares: [Spare]) -> Spare? { spares.min_by(spare => spare.change) }

@@ -153,7 +153,7 @@ fn total_demand(task: Task, nodes: [Int]) -> Int {
 }
 
 // Item n lists the nodes whose trips end at node n.
-fn users_by_node(trips: [Trip?]) -> List<List<Int>> {
+pub fn users_by_node(trips: [Trip?]) -> List<List<Int>> {
   proved require every trip in trips {
     if trip is some(found) { 0 <= found.hub < trips.size }
   }
