@@ -1,6 +1,6 @@
 // Checks that the search doesn't take more steps than a problem calls for.
 
-import hubs { place }
+import hubs { Problem, place }
 import ./samples { countryside, road }
 
 test "a hub leaves a city for the middle of a long road in one swap" {
@@ -17,4 +17,18 @@ test "the worst trip takes a few swaps for each hub, wherever the demand is" {
   (count, most_swaps) = each((1, 1), (2, 15), (3, 20))
   seed = each(0..20)
   expect place(countryside(seed, 40), :shortest_worst(count)).swaps.size <= most_swaps
+}
+
+// With this many nodes, work for each hub at each site would go past the limit on a test's steps.
+const many = 200_000
+
+test "one more hub is placed quickly among very many that exist" {
+  existing = List.filled_by(many / 2, at => 2 * at)
+  placement = place(Problem { ..road(List.filled(many - 1, 1)), existing }, :shortest_total(1))
+  expect placement.new_sites() == [1] and placement.total_trip == many / 2 - 1
+}
+
+test "a network in very many pieces is refused quickly" {
+  problem = Problem { demand: List.filled(many, 1), edges: [] }
+  expect place(problem, :shortest_total(1)) fails :too_few_hubs(needed) and needed == many
 }
