@@ -1,7 +1,8 @@
 // Checks that the search doesn't take more steps than a problem calls for.
 
-import hubs { Problem, place }
-import ./samples { countryside, road }
+import hubs { Goal, Problem, place }
+import random
+import ./samples { countryside, lane, road }
 
 test "a hub leaves a city for the middle of a long road in one swap" {
   var problem = road(List.filled(100, 1))
@@ -31,4 +32,20 @@ test "one more hub is placed quickly among very many that exist" {
 test "a network in very many pieces is refused quickly" {
   problem = Problem { demand: List.filled(many, 1), edges: [] }
   expect place(problem, :shortest_total(1)) fails :too_few_hubs(needed) and needed == many
+}
+
+test "no goal is slowed by the hubs that exist" {
+  goal: Goal = each(:shortest_worst(3), :shortest_total(3), :cover_within(45))
+  var rng = random.new(1)
+  existing = List.filled_by(many / 2, _ => rng.below(many))
+  placement = place(Problem { ..lane(1, many, gaps: 0), existing }, goal)
+  expect not placement.new_sites().is_empty() and placement.unserved().is_empty()
+}
+
+test "no refusal is slowed by the hubs that it would take" {
+  goal: Goal = each(:shortest_worst(3), :shortest_total(3))
+  problem = lane(1, many, gaps: 50)
+
+  // A lane has no loops, so each of its edges leaves one piece fewer.
+  expect place(problem, goal) fails :too_few_hubs(needed) and needed == many - problem.edges.size
 }

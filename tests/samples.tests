@@ -63,3 +63,14 @@ fn add_house(edit problem: Problem, from: Int, length: Int) -> Int {
   problem.edges.push(Edge { from, to: house, length })
   house
 }
+
+// A long, branching lane, which has a gap in place of about `gaps` edges in a hundred.
+pub fn lane(seed: Int, size: Int, gaps: Int) -> Problem {
+  var rng = random.new(u64(seed)), edges = List<Edge>()
+  for to in 1..size {
+    edge = Edge { from: max(to - 1 - rng.below(3), 0), to, length: 1 + rng.below(9) }
+    if rng.below(100) >= gaps { edges.push(edge) }
+  }
+
+  Problem { demand: List.filled_by(size, _ => 1 + rng.below(9)), edges }
+}
