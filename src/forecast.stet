@@ -10,6 +10,8 @@ import ./task { Task, under_ceiling, within, within_budget }
 // is what that adds to the total trip. The rest are stranded.
 data Closing { hub: Int, stranded: Int = 0, detour: Int = 0 }
 
+fn Closing.is_possible(self, task: Task) -> Bool { @stranded == 0 and not task.existing.has(@hub) }
+
 // A hub that could close and strand nobody, and how the total trip would then have changed.
 pub data Spare { hub: Int, change: Int }
 
@@ -22,6 +24,8 @@ pub type Forecast {
   closings: List<Closing>,
   // For each node that has a hub, where that is in `closings`.
   positions: List<Int?>,
+  // The position of the new hub that's cheapest to close, of those that would strand nobody.
+  cheapest: Int?,
 }
 
 pub fn Forecast.new(task: Task, layout: Layout, range: Int) -> Forecast {
@@ -60,29 +64,36 @@ pub fn Forecast.new(task: Task, layout: Layout, range: Int) -> Forecast {
   }
 
   proof within_budget(task, range_list(0, task.demand.size))
-  Forecast { range, too_far, closings, positions }
+  free = List.filled_by(closings.size, at => at).filter(at => closings[at].is_possible(task))
+  Forecast { range, too_far, closings, positions, cheapest: free.min_by(at => closings[at].detour) }
 }
 
-// The hubs that could each close once a site had opened, and leave every trip in range.
+// The new hubs that could each close once a site had opened, and leave every trip in range.
 // `catchment` is that site's, for this range. Pass an empty one to open nothing.
+//
+// Of the hubs whose users the site doesn't reach, it lists only the one that was cheapest anyway,
+// since no other could be a better choice. So its time doesn't depend on how many hubs there are.
 pub fn Forecast.spares(self, task: Task, layout: Layout, catchment: [Visit]) -> List<Spare> {
   proved require task.allows(layout), task.serves_all(layout)
   proved require @is_about(layout), are_visits_in(task.network, catchment)
-  claim every spare in result { layout.hubs.has(spare.hub) }
+  claim every spare in result {
+    layout.hubs.has(spare.hub) and not task.existing.has(spare.hub)
+  }
 
   proof choices_are_nearest(layout, task.network)
   spec nodes = catchment.map(visit => visit.node)
-  var closings = copy @closings, too_far = @too_far, saving = 0
+  var closings = Map<Int, Closing>(), too_far = @too_far, saving = 0
+  if @cheapest is some(place) { closings[place] = @closings[place] }
   for at, visit in catchment {
     invariant too_far >= -at and 0 <= saving <= nodes[..at].sum(done => task.ceiling(done))
-    invariant every closing in closings {
+    invariant every _, closing in closings {
       closing.is_within(
         task.demand.size + at,
         max_travel + nodes[..at].sum(done => task.ceiling(done)),
       )
     }
 
-    invariant every closing in closings { layout.hubs.has(closing.hub) }
+    invariant every _, closing in closings { layout.hubs.has(closing.hub) }
 
     proof within_budget(task, nodes[..at + 1])
     if not task.must_serve(visit.node) { continue }
@@ -96,7 +107,8 @@ pub fn Forecast.spares(self, task: Task, layout: Layout, catchment: [Visit]) -> 
     }
 
     // If this node's hub closed, it would go to the site, in place of what was forecast.
-    edit closing = closings[position(@positions, nearest.hub)]
+    place = position(@positions, nearest.hub)
+    edit closing = closings.get_or_insert(place, @closings[place])
     proof under_ceiling(task, visit.node, max(visit.distance - nearest.distance, 0))
     closing.detour += demand * max(visit.distance - nearest.distance, 0)
     if within(layout.choices[visit.node].second, @range) is some(second) {
@@ -109,8 +121,10 @@ pub fn Forecast.spares(self, task: Task, layout: Layout, catchment: [Visit]) -> 
 
   proof within_budget(task, nodes)
   if too_far > 0 { return [] }
-  closings.retain(closing => closing.stranded == 0)
-  closings.map(closing => Spare { hub: closing.hub, change: closing.detour - saving })
+  possible = closings.entry_list().filter(entry => entry.value.is_possible(task))
+  possible.sorted_by(entry => entry.key).map(entry => {
+    Spare { hub: entry.value.hub, change: entry.value.detour - saving }
+  })
 }
 
 fn nearest_trip(layout: Layout, node: Int) -> Trip {
@@ -127,6 +141,7 @@ fn position(positions: [Int?], hub: Int) -> Int {
 
 pub spec fn Forecast.is_about(self, layout: Layout) -> Bool {
   0 <= @too_far
+    and (if @cheapest is some(at) { 0 <= at < @closings.size })
     and (every hub in layout.hubs { has_position(@positions, @closings.size, hub) })
     and every closing in @closings {
       layout.hubs.has(closing.hub) and closing.is_within(layout.choices.size, max_travel)

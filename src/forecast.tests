@@ -6,9 +6,9 @@ import ./seeding
 
 const goal: Goal = :shortest_total(3)
 
-// Tries closing each hub in turn, and measures everything again.
+// Tries closing each new hub in turn, and measures everything again.
 fn plain_spares(model: Model, hubs: [Int], site: Int, range: Int) -> List<Spare> {
-  hubs.filter_map(hub => {
+  hubs.filter(hub => not model.problem.existing.has(hub)).filter_map(hub => {
     swapped = hubs.filter(other => other != hub) + [site]
     is_spare = model.serves_all(goal, swapped) and model.worst(goal, swapped) <= range
     change = model.total(goal, swapped) - model.total(goal, hubs)
@@ -16,7 +16,7 @@ fn plain_spares(model: Model, hubs: [Int], site: Int, range: Int) -> List<Spare>
   })
 }
 
-test "a forecast is exactly what each swap would do" {
+test "a forecast is exactly what each swap would do, and has the cheapest" {
   range = each(0, 2, 9, Int.max_value())
   for seed in 0..100 {
     problem = tangle(seed)
@@ -29,7 +29,14 @@ test "a forecast is exactly what each swap would do" {
     for site in task.sites.filter(site => not layout.hubs.has(site)) {
       probe.visit_catchment(task.network, layout, site, range)
       spares = forecast.spares(task, layout, probe.visits)
-      expect spares == plain_spares(model, layout.hubs.keys(), site, range)
+      all = plain_spares(model, layout.hubs.keys(), site, range)
+      expect spares == all.filter(spare => spares.has(spare))
+      expect spares.min_by(spare => spare.change) == all.min_by(spare => spare.change)
+
+      // A hub is listed if the site could take any of the users that it has in range.
+      users = probe.visits.map(visit => visit.node).filter(node => task.must_serve(node))
+      rivals = users.filter_map(node => within(layout.choices[node].nearest, range)?.hub)
+      expect all.all(spare => spares.has(spare) or not rivals.has(spare.hub))
     }
   }
 }

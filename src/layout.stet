@@ -73,7 +73,7 @@ pub fn Layout.new(network: Network, hubs: [Int]) -> Layout {
   claim identical(result.hubs, Set.of(hubs))
 
   var layout = Layout { hubs: Set.of(hubs), choices: List.filled(network.links.size, Choices {}) }
-  layout.settle(network, Heap())
+  layout.settle_all(network, Heap())
   layout
 }
 
@@ -84,8 +84,11 @@ pub fn Layout.open(edit self, network: Network, hub: Int) {
   claim @hubs.size == old @hubs.size + Int(not (old @hubs).has(hub))
   claim only_improved(old @choices, @choices)
 
+  proof empty_route(network.edges, hub)
+  var queue = Heap<Notice>()
   @hubs.add(hub)
-  @settle(network, Heap())
+  tell(edit @choices, hub, Trip { hub, distance: 0 }, edit queue)
+  @settle(network, queue)
 }
 
 pub fn Layout.close(edit self, network: Network, hub: Int) {
@@ -96,7 +99,9 @@ pub fn Layout.close(edit self, network: Network, hub: Int) {
 
   @hubs.swap_remove(hub)
   queue = forget_everywhere(edit @choices, network, hub)
-  @settle(network, queue)
+
+  // Where edges have no length, another hub may only now become a choice of its own node.
+  @settle_all(network, queue)
 }
 
 // Drops every trip to a hub. A node that loses one will hear of the next from its neighbors, so
@@ -150,15 +155,14 @@ fn repeat_choices(choices: Choices, node: Int, edit queue: Heap<Notice>) {
   if choices.second is some(trip) { queue.push(Notice { node, trip }, is_sooner) }
 }
 
-// Passes trips along the links until no node learns of a better one.
-fn Layout.settle(edit self, network: Network, take queue: Heap<Notice>) {
+// Like `settle`, but first tells each hub's own node about it.
+fn Layout.settle_all(edit self, network: Network, take queue: Heap<Notice>) {
   proved require are_true(network, @hubs, @choices),
     is_spreading(network, @choices, queue.items(), none)
   proved require are_for_nodes(queue.items(), @choices.size)
   claim @is_settled(network) and identical(@hubs, old @hubs)
   claim only_improved(old @choices, @choices)
 
-  // Where edges have no length, a hub may only now have become a choice of its own node.
   for hub in @hubs {
     invariant are_true(network, @hubs, @choices)
       and is_spreading(network, @choices, queue.items(), none)
@@ -169,6 +173,18 @@ fn Layout.settle(edit self, network: Network, take queue: Heap<Notice>) {
     proof empty_route(network.edges, hub)
     tell(edit @choices, hub, Trip { hub, distance: 0 }, edit queue)
   }
+
+  @settle(network, queue)
+}
+
+// Passes trips along the links until no node learns of a better one.
+fn Layout.settle(edit self, network: Network, take queue: Heap<Notice>) {
+  proved require are_true(network, @hubs, @choices),
+    is_spreading(network, @choices, queue.items(), none)
+  proved require are_for_nodes(queue.items(), @choices.size)
+  proved require every hub in @hubs { is_at_home(@choices, hub) }
+  claim @is_settled(network) and identical(@hubs, old @hubs)
+  claim only_improved(old @choices, @choices)
 
   while queue.pop(is_sooner) is some(notice) {
     invariant are_true(network, @hubs, @choices)

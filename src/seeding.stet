@@ -2,7 +2,7 @@
 
 part proofs/seeding
 
-import ./layout { Layout, choices_are_nearest, connected_is_served, no_more_hubs_than_nodes }
+import ./layout { Layout, choices_are_nearest, connected_is_served }
 import ./probe { Probe }
 import ./problem { Refusal }
 import ./routes { is_connected, route_connects, same_piece, way_back }
@@ -16,37 +16,44 @@ pub fn farthest_first(task: Task, count: Int) -> Layout fails Refusal {
   claim if succeeds { result.hubs.size <= task.existing.size + count }
   claim succeeds or (fails :too_few_hubs(needed) and needed > count and takes(task, needed))
 
-  var layout = Layout(task.network, task.existing.keys())
-
-  // It goes past the count only to find out how many hubs it takes to reach everyone.
-  while task.new_hub_count(layout) < count or not task.is_met_by(layout) {
-    invariant task.allows(layout)
-    invariant are_apart(task, layout.hubs)
-      or (task.serves_all(layout) and layout.hubs.size <= task.existing.size + count)
-    decreases task.demand.size - layout.hubs.size
-
-    site = site_for_farthest(task, layout) else break
-    spec before = layout
-    layout.open(task.network, site)
-    proof first_in_its_piece(task, before, layout, site)
-    proof no_more_hubs_than_nodes(layout, task.network)
-  }
-
+  var layout = one_in_each_piece(task)
   needed = task.new_hub_count(layout)
   if needed > count { fail :too_few_hubs(needed) }
+
+  for _ in needed..count {
+    site = site_for_farthest(task, layout) else break
+    layout.open(task.network, site)
+  }
+
   layout
 }
 
-// The best site for the farthest node whose trip could be shorter. A node with no hub is farthest.
-fn site_for_farthest(task: Task, layout: Layout) -> Int? {
-  proved require task.allows(layout)
-  claim if result is some(site) {
-    task.sites.has(site)
-      and not layout.hubs.has(site)
-      and (task.serves_all(layout) or is_awaited(task, layout, site))
-  } else {
-    task.serves_all(layout)
+// A node with no hub is farthest of all, so this opens the best site for each one that it comes to.
+fn one_in_each_piece(task: Task) -> Layout {
+  proved require task.goal is not :cover_within(_)
+  claim task.allows(result) and task.serves_all(result) and are_apart(task, result.hubs)
+
+  var layout = Layout(task.network, task.existing.keys())
+  for node, best in task.ideal {
+    invariant task.allows(layout) and are_apart(task, layout.hubs)
+    invariant task.serves_first(layout, node)
+
+    proof choices_are_nearest(layout, task.network)
+    if best is some(ideal) and task.trip(layout, node) is none {
+      spec before = layout
+      layout.open(task.network, ideal.hub)
+      proof first_in_its_piece(task, before, layout, ideal.hub)
+      proof choices_are_nearest(layout, task.network)
+    }
   }
+
+  layout
+}
+
+// The best site for the farthest node whose trip could be shorter.
+fn site_for_farthest(task: Task, layout: Layout) -> Int? {
+  proved require task.allows(layout), task.serves_all(layout)
+  claim if result is some(site) { task.sites.has(site) and not layout.hubs.has(site) }
 
   proof choices_are_nearest(layout, task.network)
   var site: Int? = none, farthest = 0
@@ -54,7 +61,7 @@ fn site_for_farthest(task: Task, layout: Layout) -> Int? {
     invariant if site is some(found) { task.sites.has(found) and not layout.hubs.has(found) }
 
     ideal = best else continue
-    trip = task.trip(layout, node) else return ideal.hub
+    trip = task.trip(layout, node) else panic("the layout serves everyone")
     if trip.distance > ideal.distance and trip.distance > farthest {
       site = ideal.hub
       farthest = trip.distance

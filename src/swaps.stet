@@ -140,7 +140,7 @@ fn save_a_hub(task: Task, edit layout: Layout, edit probe: Probe, resume_at: Int
   }
 
   forecast = Forecast(task, layout, task.goal.range())
-  if cheapest(movable(task, forecast.spares(task, layout, []))) is some(spare) {
+  if cheapest(forecast.spares(task, layout, [])) is some(spare) {
     return try_swap(task, edit layout, none, [spare.hub])
   }
 
@@ -169,7 +169,7 @@ fn vacant_sites(task: Task, layout: Layout, first: Int) -> List<Int> {
   vacant.filter(site => site >= first) + vacant.filter(site => site < first)
 }
 
-// The new hubs that could each close if this site opened.
+// The new hubs that are worth closing if this site opened.
 fn spares_with(
   task: Task,
   layout: Layout,
@@ -183,11 +183,7 @@ fn spares_with(
   claim every spare in result { is_movable(task, layout, spare.hub) }
 
   probe.visit_catchment(task.network, layout, site, forecast.range)
-  movable(task, forecast.spares(task, layout, probe.visits))
-}
-
-fn movable(task: Task, spares: [Spare]) -> List<Spare> {
-  spares.filter(spare => not task.existing.has(spare.hub))
+  forecast.spares(task, layout, probe.visits)
 }
 
 // Makes the swap only if everyone is still served, and the objective is strictly smaller.

@@ -128,9 +128,12 @@ pub spec fn Task.allows(self, layout: Layout) -> Bool {
     and every hub in layout.hubs { @existing.has(hub) or @sites.has(hub) }
 }
 
-pub spec fn Task.serves_all(self, layout: Layout) -> Bool {
+pub spec fn Task.serves_all(self, layout: Layout) -> Bool { @serves_first(layout, @ideal.size) }
+
+// None of the first `count` nodes is waiting.
+pub spec fn Task.serves_first(self, layout: Layout, count: Int) -> Bool {
   every node, best in @ideal {
-    if best is not none {
+    if node < count and best is not none {
       node < layout.choices.size
         and layout.choices[node].nearest is some(trip)
         and @goal.allows(trip.distance)

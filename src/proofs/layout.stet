@@ -229,10 +229,3 @@ pub proof fn connected_is_served(layout: Layout, network: Network, hub: Int, nod
     no_route_is_shorter(layout, network, hub, node, route.length, route.hops)
   }
 }
-
-pub proof fn no_more_hubs_than_nodes(layout: Layout, network: Network) {
-  require layout.is_settled(network)
-  claim layout.hubs.size <= network.links.size
-
-  pigeonhole_in_range(layout.hubs.keys(), hub => hub, 0, network.links.size)
-}
