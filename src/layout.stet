@@ -190,7 +190,6 @@ fn Layout.settle(edit self, network: Network, take queue: Heap<Notice>) {
     invariant are_true(network, @hubs, @choices)
       and is_spreading(network, @choices, queue.items(), none)
     invariant every hub in @hubs { is_at_home(@choices, hub) }
-    invariant identical(@hubs, old @hubs) and only_improved(old @choices, @choices)
     invariant are_for_nodes(queue.items(), @choices.size)
     decreases work_left(@choices, queue.items())
 

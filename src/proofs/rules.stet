@@ -76,6 +76,7 @@ proof fn serving_reaches_all(problem: Problem, goal: Goal, task: Task, layout: L
   require task.is_for(problem, goal), task.allows(layout), task.serves_all(layout)
   claim reach_all(problem, goal, layout.hubs)
 
+  // The hub that reaches a node is its nearest one.
   prove every node, choices in layout.choices {
     if choices.nearest is some(trip) { is_connected(problem.edges, trip.hub, node) }
   }
