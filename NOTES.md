@@ -4,7 +4,10 @@
 - **Should covering reach nodes that have no demand?** The spec says that "a node" is left unserved only when nothing is in range, so it does, and may open a hub for an empty junction. The other two goals only count nodes with demand.
 - **Is the worst trip weighted by demand?** Taken as no: it's the longest distance that anyone travels. The total is weighted.
 - **What is covering's objective?** Taken as the number of new hubs, which has no cap. So its swaps close more hubs than they open.
-- **What if the hubs are too few for a network that's in several pieces?** The call is refused, and says how many it would take, since a short trip that ignores a whole piece would mislead.
+- **What if the hubs are too few for a network that's in several pieces?** The call is refused, and says how many it would take, since a short trip that ignores a whole piece would mislead. So one stray node with demand, a site and no edges takes a hub of its own.
+- **May the search go past a tie?** Taken as no, since every swap must strictly improve the objective. So the worst trip often stays where seeding left it, and covering may put a hub at the edge of its users. Comparing how many nodes tie for the worst trip, or the total, would go further, but would change what "the objective" means.
+- **Should the cost of losing a hub put a figure on those it strands?** Taken as no: they're listed, and left out of `extra_trip` and `worst_trip`. So sorting hubs by either figure can make the most needed one look the cheapest to lose.
+- **How many are "a few" hubs, and on how large a network?** Taken as up to about 1,000 new ones on 100,000 nodes, or a handful on 10,000. Past that, a call can take minutes (see Speed in README.md). Doing better would take swaps that touch only the nodes that they change, and a search that doesn't try every site.
 
 ## Rules that must always hold
 1. Every served node is sent to its nearest hub, and its backup is the next nearest.
@@ -23,3 +26,4 @@
 - An existing hub needn't be on a permitted site, and doesn't count toward the number of new hubs.
 - When covering, a hub that's out of range is no backup, so losing the only one in range strands a node.
 - With the other goals, a node without demand still gets a trip if a hub is connected to it, but no hub is opened or kept for it.
+- Every edge counts toward the limit of 10^18, even one that nobody would use. So leave out a closed road, and don't give it a huge length.

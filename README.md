@@ -43,7 +43,7 @@ demo/main.stet is a longer example, with named places and all three goals.
 
 `count` is the most new hubs to place. You get fewer only if no other site would shorten anyone's trip. A trip of exactly `range` is in range. Nodes are numbered from 0, one for each item of `demand`. Leave out `sites` to permit every node.
 
-The search stops when no single swap helps, so the answer may not be the best possible. That matters most for the worst trip, since a move that only ties isn't made. With many hubs, `:shortest_total` sometimes gives a shorter worst trip, so try both.
+The search stops when no single swap helps, so the answer may not be the best possible. That matters most for the worst trip, since a move that only ties isn't made: on a road of 13 evenly spaced nodes, three hubs leave a worst trip of 3 where 2 is possible. `:shortest_total` sometimes gives a shorter worst trip, so try both. Covering only saves hubs, and doesn't try to shorten trips that are in range.
 
 ## The placement
 | Field | What it holds |
@@ -58,17 +58,20 @@ The search stops when no single swap helps, so the answer may not be the best po
 
 **Look at `unserved()`.** A node that no site can reach isn't an error, and isn't counted in `worst` or `total_trip`.
 
+**Look at `loss.stranded` first.** Stranded users aren't counted in `extra_trip` or `worst_trip`, so both are 0 for the loss of the only hub.
+
 `place` fails with a `Refusal` for a node that doesn't exist, a negative number, or a total length times total demand over 10^18. If the network is in pieces, and `count` is too few for those that have demand and a site, it fails with `:too_few_hubs(needed)`.
 
 ## Speed
-Memory grows with the nodes and edges, since there's no table of distances. Time grows roughly as sites times nodes, divided by hubs, so fewer permitted sites make it quicker. These times are from bench/main.stet, on one core, for a street grid with every node permitted.
+Memory grows with the nodes and edges, since there's no table of distances. With a few hubs, time grows roughly as sites times nodes, divided by hubs, so fewer permitted sites make it quicker. Each new hub and each swap can also take a pass over the whole network, so thousands of new hubs are slow again. Existing hubs cost little. These times are from bench/main.stet, on one core, for a street grid with every node permitted.
 
 | Nodes | Hubs | Time for a goal |
 |-:|-:|-|
 | 1,000 | 5 to 30 | Under 0.1 s |
-| 10,000 | About 20 | 1 to 3 s |
-| 10,000 | 1 to 7 | 5 to 15 s |
-| 100,000 | 500 to 1,000 | Up to 30 s, in 40 MB |
+| 10,000 | About 20 | 1 to 4 s |
+| 10,000 | 1 to 7 | Up to 20 s |
+| 100,000 | 500 to 1,000 | Up to a minute, in 40 MB |
+| 100,000 | 20,000 | Up to 3 minutes |
 
 ## What's proved
 The claims are in hubs.stet and src/rules.stet, and measure distance by routes along your own edges. They hold for every problem and goal.
@@ -84,7 +87,7 @@ A placement:
 - Every existing hub stays. New hubs are on permitted sites, and there are at most `count`. The hubs are listed once each, in order.
 - When covering, a node is unserved only if no permitted site or existing hub is in range. With the other goals, a node that has demand is unserved only if none is connected to it.
 - `worst`, `total_trip`, `objective` and each hub's `users` and `demand` agree with the trips and the hubs. `unserved()` lists just the nodes without a trip, and `new_sites()` has just the new hubs.
-- Each hub's `loss` is what would happen if everyone went to the nearest of the hubs that were left.
+- Each hub's `loss` is what would happen if everyone went to the nearest of the hubs that were left. Those with none in reach are in `stranded`, and in neither of its figures.
 
 Its swaps:
 - Each swap opened and closed just the hubs that it lists, and the last one ends at the placement's hubs. Its `before` and `after` are the true objectives of the hubs that were open before and after it.
@@ -98,9 +101,11 @@ The proofs say that an answer is allowed and truly described, and not that it's 
 - that you get fewer hubs than `count` only if no other site would shorten anyone's trip
 - that the first layout is farthest first or greedy, which a few examples check
 - that `new_sites()` is in order, with no repeats
+- how many swaps a call makes, and how long it takes
 
 | Test | Its problems | What it checks |
 |-|-|-|
 | tests/against_model.tests | Thousands, of up to 14 nodes | Every field against a brute-force model, `:too_few_hubs`, and the first three points above |
+| tests/effort.tests | Towns and long roads, with very uneven demand. Also 200,000 nodes, with very many existing hubs or pieces | That the worst trip takes few swaps, and that the large calls end within a test's limit |
 | test/county.stet | 10,000 nodes in four pieces, with uneven lengths and demand near the limit, about 200 sites, and existing hubs | For each goal, every field and each swap against a separate search, and that no helpful swap is left. Also `:too_few_hubs` |
 | test/large.stet | A grid of 10,000 nodes, with every length and demand 1, and every node permitted | For each goal, every field and each swap against that search. It doesn't look for a helpful swap that's left |
