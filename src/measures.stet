@@ -1,7 +1,7 @@
 // How good a layout is.
 
 import ./layout { Layout, Trip, choices_are_nearest }
-import ./problem { Goal }
+import ./problem { Goal, max_cost }
 import ./task { Task, demand_at, under_ceiling, within_budget }
 
 // The number that the goal makes small.
@@ -14,6 +14,14 @@ pub fn objective(task: Task, layout: Layout) -> Int {
     :shortest_total(_) => total_trip(task, layout)
     :cover_within(_) => task.new_hub_count(layout)
   }
+}
+
+// What the new hubs cost together.
+pub fn cost(task: Task, layout: Layout) -> Int {
+  proved require layout.is_settled(task.network)
+  claim result == task.cost_of(layout.hubs) and 0 <= result <= max_cost
+
+  layout.hubs.keys().sum(hub => task.prices[hub])
 }
 
 pub data Worst { node: Int, distance: Int }

@@ -15,6 +15,8 @@ pub data Problem {
   sites: Sites = :anywhere,
   // Hubs that are there already. They needn't be on permitted sites.
   existing: List<Int> = [],
+  // What a new hub costs at each node. If they're left out, each is 1.
+  prices: List<Int>? = none,
 }
 
 // The first two hold the most new hubs to place. The last holds the longest trip to allow.
@@ -32,6 +34,9 @@ pub type Refusal =
   | negative_goal
   | too_large
   | too_few_hubs(Int)  // Holds how many new hubs it takes to reach each piece of the network.
+  | wrong_price_count
+  | negative_price(Int)  // Holds the node.
+  | prices_too_large
 
 Refusal is Shown {
   fn text(self) -> Text {
@@ -42,6 +47,9 @@ Refusal is Shown {
       :negative_goal => "the goal's number of hubs or distance is negative"
       :too_large => "the total length times the total demand is over 10^18, so use larger units"
       :too_few_hubs(needed) => "reaching everyone takes {needed.with_noun("new hub", "new hubs")}"
+      :wrong_price_count => "the prices aren't one for each node"
+      :negative_price(node) => "node {node} has a negative price"
+      :prices_too_large => "the prices add up to over 10^18, so use larger units"
     }
   }
 }
@@ -49,6 +57,9 @@ Refusal is Shown {
 // No trip is longer than all the edges together, so this bounds every total. It leaves room to add
 // a few such totals in an Int.
 pub const max_travel = 1_000_000_000_000_000_000
+
+// The most that all the prices may add up to, which bounds every cost.
+pub const max_cost = 1_000_000_000_000_000_000
 
 // Fails with the first thing that's wrong.
 pub fn Problem.check(self, goal: Goal) fails Refusal {
@@ -69,6 +80,16 @@ pub fn Problem.check(self, goal: Goal) fails Refusal {
 
   if goal.amount() < 0 { fail :negative_goal }
   if not @fits() { fail :too_large }
+  if @prices is some(prices) { check_prices(prices, @demand.size) }
+}
+
+fn check_prices(prices: [Int], node_count: Int) fails Refusal {
+  if prices.size != node_count { fail :wrong_price_count }
+  if prices.find_where(price => price < 0) is some(node) { fail :negative_price(node) }
+
+  var total: i128 = 0
+  for price in prices { total += price }
+  if total > max_cost { fail :prices_too_large }
 }
 
 fn Problem.check_node(self, node: Int) fails Refusal {
@@ -106,6 +127,9 @@ pub spec fn Problem.is_valid(self, goal: Goal) -> Bool {
     })
     and not goal.is_negative()
     and @is_small_enough()
+    and if @prices is some(prices) {
+      prices.size == size and prices.sum() <= max_cost and every price in prices { price >= 0 }
+    }
 }
 
 // What the refusal says is true of this problem, and is a reason for it not to be valid.
@@ -117,6 +141,10 @@ pub spec fn Problem.deserves(self, goal: Goal, refusal: Refusal) -> Bool {
     :negative_goal => goal.is_negative()
     :too_large => not @is_small_enough()
     :too_few_hubs(_) => false
+    :wrong_price_count => @prices is some(prices) and prices.size != @demand.size
+    :negative_price(node) =>
+      @prices is some(prices) and 0 <= node < prices.size and prices[node] < 0
+    :prices_too_large => @prices is some(prices) and prices.sum() > max_cost
   }
 }
 
@@ -150,6 +178,17 @@ pub spec fn Problem.permits(self, node: Int) -> Bool {
 
 // A hub that's listed twice counts once.
 pub spec fn Problem.existing_count(self) -> Int { SpecSet.of(@existing).size() }
+
+// What these hubs cost together.
+pub spec fn Problem.cost_of(self, hubs: [Int]) -> Int {
+  range_list(0, @demand.size).sum(node => if hubs.has(node) { @price_at(node) } else { 0 })
+}
+
+// An existing hub costs nothing, whatever its node's price.
+pub spec fn Problem.price_at(self, node: Int) -> Int {
+  if @existing.has(node) { return 0 }
+  if @prices is some(prices) { prices.get(node) else 0 } else { 1 }
+}
 
 pub spec fn Problem.may_have_hub(self, node: Int) -> Bool { @permits(node) or @existing.has(node) }
 

@@ -32,3 +32,16 @@ test "totals are accepted up to the limit, and no further" {
 }
 
 test "a refusal says what's wrong" { expect "{Refusal.no_such_node(7)}" == "there's no node 7" }
+
+fn priced(prices: [Int]) -> Problem { Problem { ..pair(1), existing: [1], prices: copy prices } }
+
+test "prices are accepted up to the limit, and no further" {
+  priced([max_cost - 1, 1]).check(one_hub)
+  expect priced([max_cost, 1]).check(one_hub) fails :prices_too_large
+  expect priced([Int.max_value(), Int.max_value()]).check(one_hub) fails :prices_too_large
+}
+
+test "prices have to be one for each node, and not negative even where a hub exists" {
+  expect priced(List.filled(each(0, 1, 3), 1)).check(one_hub) fails :wrong_price_count
+  expect priced([0, -1]).check(one_hub) fails :negative_price(1)
+}

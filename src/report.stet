@@ -1,7 +1,7 @@
 // What a caller gets back.
 
 import ./layout { Layout, Trip, choices_are_nearest }
-import ./measures { Worst, is_worst, objective, total_trip, travel, trip_at, worst_served }
+import ./measures { Worst, cost, is_worst, objective, total_trip, travel, trip_at, worst_served }
 import ./problem { Goal }
 import ./swaps { Swap }
 import ./task { Task, within }
@@ -18,6 +18,8 @@ pub data Placement {
   worst: Worst?,
   // The sum of demand times distance, over the nodes that are served.
   total_trip: Int,
+  // What the new hubs cost together.
+  cost: Int,
   // What the goal makes small: the worst trip, the total trip, or the number of new hubs.
   objective: Int,
   // The swaps that led here from the first layout, in order.
@@ -51,6 +53,7 @@ pub fn describe(task: Task, layout: Layout, take swaps: List<Swap>) -> Placement
   claim result.trips == task.trips(layout) and result.swaps == old swaps
   claim is_worst(task.demand, result.trips, task.demand.size, result.worst)
   claim result.total_trip == travel(task.demand, result.trips, task.demand.size)
+  claim result.cost == task.cost_of(layout.hubs)
   claim result.objective == objective(task, layout)
   claim result.objective == result.figure_for(task.goal, task.existing.size)
   claim every hub in result.hubs { hub.is_true_to(task.demand, result.trips, result.backups) }
@@ -66,6 +69,7 @@ pub fn describe(task: Task, layout: Layout, take swaps: List<Swap>) -> Placement
     backups,
     worst: worst_served(task, layout),
     total_trip: total_trip(task, layout),
+    cost: cost(task, layout),
     objective: objective(task, layout),
     swaps,
   }

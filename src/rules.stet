@@ -85,6 +85,7 @@ pub spec fn serves_all_in_reach(problem: Problem, goal: Goal, trips: [Trip?]) ->
 pub spec fn has_true_figures(problem: Problem, goal: Goal, placement: Placement) -> Bool {
   is_worst(problem.demand, placement.trips, problem.demand.size, placement.worst)
     and placement.total_trip == travel(problem.demand, placement.trips, problem.demand.size)
+    and placement.cost == problem.cost_of(placement.hub_nodes())
     and placement.objective == placement.figure_for(goal, problem.existing_count())
 }
 

@@ -4,7 +4,7 @@ part proofs/task
 
 import ./layout { Layout, Trip, choices_are_nearest }
 import ./network { Network }
-import ./problem { Goal, Problem, Refusal, max_travel }
+import ./problem { Goal, Problem, Refusal, max_cost, max_travel }
 import ./routes { has_route }
 
 pub type Task {
@@ -12,6 +12,8 @@ pub type Task {
   pub readonly network: Network,
   pub readonly demand: List<Int>,
   pub readonly existing: Set<Int>,
+  // What a hub costs at each node, which is nothing where one exists.
+  pub readonly prices: List<Int>,
   // The permitted sites that have no existing hub, in order.
   pub readonly sites: List<Int>,
   // A node's trip if every site were open. It's none for a node that needn't or can't be served.
@@ -23,6 +25,8 @@ pub type Task {
   claim every hub in @existing { 0 <= hub < @demand.size }
   claim every amount in @demand { amount >= 0 }
   claim @demand.sum() <= max_travel and @demand.sum() * @network.total_length <= max_travel
+  claim @prices.size == @demand.size and @prices.sum() <= max_cost
+  claim every price in @prices { price >= 0 }
   claim every node, best in @ideal {
     if best is some(trip) {
       (@sites.has(trip.hub) or @existing.has(trip.hub))
@@ -51,7 +55,13 @@ pub fn Task.new(problem: Problem, goal: Goal) -> Task fails Refusal {
     if is_wanted { within(all_open.choices[node].nearest, goal.range()) } else { none }
   })
 
-  Task { goal, network, demand: problem.demand, existing, sites, ideal }
+  Task { goal, network, demand: problem.demand, existing, prices: prices_of(problem), sites, ideal }
+}
+
+fn prices_of(problem: Problem) -> List<Int> {
+  var prices = problem.prices else List.filled(problem.demand.size, 1)
+  for hub in problem.existing { prices[hub] = 0 }
+  prices
 }
 
 fn free_sites(problem: Problem, existing: Set<Int>) -> List<Int> {
@@ -111,6 +121,7 @@ pub spec fn Task.is_for(self, problem: Problem, goal: Goal) -> Bool {
     and @demand == problem.demand
     and (every node: Int { @existing.has(node) == problem.existing.has(node) })
     and @existing.size == problem.existing_count()
+    and (every node, price in @prices { price == problem.price_at(node) })
     and (every site in @sites { problem.permits(site) })
     and every node, best in @ideal {
       if best is none {
@@ -148,5 +159,11 @@ pub spec fn Task.allowed(self, trip: Trip?) -> Trip? {
 pub spec fn Task.trips(self, layout: Layout) -> [Trip?] {
   layout.choices.map(choices => @allowed(choices.nearest))
 }
+
+pub spec fn Task.cost_of(self, hubs: Set<Int>) -> Int {
+  range_list(0, @prices.size).sum(node => if hubs.has(node) { @price_at(node) } else { 0 })
+}
+
+pub spec fn Task.price_at(self, node: Int) -> Int { @prices.get(node) else 0 }
 
 pub spec fn demand_at(demand: [Int], node: Int) -> Int { demand.get(node) else 0 }

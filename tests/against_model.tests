@@ -2,7 +2,7 @@
 
 import hubs { Edge, Goal, Loss, Placement, Problem, Trip, place }
 import ./plain { Model }
-import ./samples { tangle }
+import ./samples { tangle, with_prices }
 
 fn any_goal() -> Goal {
   each(
@@ -15,6 +15,19 @@ fn any_goal() -> Goal {
 test "placements on tangled networks keep every rule" {
   goal = any_goal()
   for seed in 0..150 { expect_rules(tangle(seed), goal) }
+}
+
+test "placements with prices keep every rule" {
+  goal = any_goal()
+  for seed in 0..150 { expect_rules(with_prices(tangle(seed), seed), goal) }
+}
+
+test "the shortest worst and total ignore prices when choosing" {
+  goal: Goal = each(:shortest_worst(3), :shortest_total(3))
+  for seed in 0..150 {
+    plain = place(tangle(seed), goal) catch :too_few_hubs(_) { continue }
+    expect Placement { ..place(with_prices(tangle(seed), seed), goal), cost: plain.cost } == plain
+  }
 }
 
 fn expect_rules(problem: Problem, goal: Goal) {
@@ -72,6 +85,7 @@ fn expect_nearest_trips(model: Model, goal: Goal, hubs: [Int], placement: Placem
 
 fn expect_true_figures(model: Model, goal: Goal, hubs: [Int], placement: Placement) {
   expect placement.objective == model.objective(goal, hubs)
+  expect placement.cost == model.cost(hubs)
   expect placement.total_trip == model.total(goal, hubs)
 
   longest = model.worst(goal, hubs)

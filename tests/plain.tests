@@ -65,6 +65,11 @@ pub fn Model.worst(self, goal: Goal, hubs: [Int]) -> Int {
   customers.map(node => @distance(goal, hubs, node)).max() else 0
 }
 
+pub fn Model.cost(self, hubs: [Int]) -> Int {
+  added = hubs.filter(hub => not @problem.existing.has(hub))
+  if @problem.prices is some(prices) { added.sum(hub => prices[hub]) } else { added.size }
+}
+
 pub fn Model.objective(self, goal: Goal, hubs: [Int]) -> Int {
   match goal {
     :shortest_worst(_) => @worst(goal, hubs)

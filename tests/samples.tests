@@ -28,6 +28,13 @@ pub fn tangle(seed: Int) -> Problem {
   }
 }
 
+// The same problem, with prices that are either all low or far apart. Many are zero.
+pub fn with_prices(problem: Problem, seed: Int) -> Problem {
+  var rng = random.new(u64(1_000_000 + seed))
+  highest = if rng.below(2) == 0 { 2 } else { 9 }
+  Problem { ..problem, prices: List.filled_by(problem.demand.size, _ => rng.below(highest + 1)) }
+}
+
 // Up to six towns, joined by roads that each pass this many houses. A town may be one more house, a
 // node with great demand, or a crowd of nodes. Some of the roads make loops.
 pub fn countryside(seed: Int, houses: Int) -> Problem {
