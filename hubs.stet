@@ -40,7 +40,7 @@ pub fn place(problem: Problem, goal: Goal) -> Placement fails Refusal {
   claim if succeeds { rules.keeps_to_count(problem, goal, result) }
   claim if succeeds { rules.serves_all_in_reach(problem, goal, result.trips) }
   claim if succeeds { rules.has_true_figures(problem, goal, result) }
-  claim if succeeds { rules.has_true_hubs(problem, result) }
+  claim if succeeds { rules.has_true_hubs(problem, goal, result) }
   claim if succeeds { rules.foresees_losses(problem, goal, result) }
   claim if succeeds { swaps.descend_to(result.swaps, result.objective) }
   claim if succeeds { rules.has_true_swaps(problem, goal, result) }

@@ -2,7 +2,7 @@
 
 import ./layout { Layout, Trip, choices_are_nearest }
 import ./problem { Goal, max_cost }
-import ./task { Task, demand_at, under_ceiling, within_budget }
+import ./task { Task, demand_at, reaches, under_ceiling, within_budget }
 
 // The number that the goal makes small.
 pub fn objective(task: Task, layout: Layout) -> Int {
@@ -22,6 +22,19 @@ pub fn cost(task: Task, layout: Layout) -> Int {
   claim result == task.cost_of(layout.hubs) and 0 <= result <= max_cost
 
   layout.hubs.keys().sum(hub => task.prices[hub])
+}
+
+// The nodes that have demand and no hub in range, in order.
+pub fn missed_nodes(task: Task, layout: Layout) -> List<Int> {
+  proved require layout.is_settled(task.network)
+  claim result == missed_by(task.goal, task.demand, task.trips(layout))
+
+  var nodes = List<Int>()
+  for node, demand in task.demand {
+    if demand > 0 and not task.is_in_range(layout.choices[node].nearest) { nodes.push(node) }
+  }
+
+  nodes
 }
 
 pub data Worst { node: Int, distance: Int }
@@ -117,6 +130,14 @@ pub spec fn is_worst(demand: [Int], trips: [Trip?], count: Int, worst: Worst?) -
 // The sum of demand times distance, over the first `count` nodes.
 pub spec fn travel(demand: [Int], trips: [Trip?], count: Int) -> Int {
   range_list(0, count).sum(node => demand_at(demand, node) * (trip_length(trips, node) else 0))
+}
+
+pub spec fn missed_by(goal: Goal, demand: [Int], trips: [Trip?]) -> [Int] {
+  range_list(0, demand.size).filter(node => is_missed(goal, demand, trips, node))
+}
+
+spec fn is_missed(goal: Goal, demand: [Int], trips: [Trip?], node: Int) -> Bool {
+  demand_at(demand, node) > 0 and not reaches(goal, trip_at(trips, node))
 }
 
 spec fn trip_length(trips: [Trip?], node: Int) -> Int? { trip_at(trips, node)?.distance }

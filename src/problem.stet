@@ -27,6 +27,14 @@ pub fn Goal.range(self) -> Int {
   if self is :cover_within(range) { range } else { Int.max_value() }
 }
 
+// The longest trip that counts as being in range. A node whose trip is longer is missed.
+pub fn Goal.target(self) -> Int {
+  match self {
+    :shortest_worst(_) | :shortest_total(_) => Int.max_value()
+    :cover_within(range) => range
+  }
+}
+
 pub type Refusal =
   | no_such_node(Int)
   | negative_length(Edge)
@@ -167,6 +175,13 @@ pub spec fn Problem.is_small_enough(self) -> Bool {
 
 pub spec fn Goal.allows(self, length: Int) -> Bool {
   if self is :cover_within(range) { length <= range } else { true }
+}
+
+pub spec fn Goal.reaches(self, length: Int) -> Bool {
+  match self {
+    :shortest_worst(_) | :shortest_total(_) => true
+    :cover_within(range) => length <= range
+  }
 }
 
 pub spec fn Problem.permits(self, node: Int) -> Bool {

@@ -1,7 +1,10 @@
 // What a caller gets back.
 
 import ./layout { Layout, Trip, choices_are_nearest }
-import ./measures { Worst, cost, is_worst, objective, total_trip, travel, trip_at, worst_served }
+import ./measures {
+  Worst, cost, is_worst, missed_by, missed_nodes, objective, total_trip, travel, trip_at,
+  worst_served,
+}
 import ./problem { Goal }
 import ./swaps { Swap }
 import ./task { Task, within }
@@ -18,6 +21,9 @@ pub data Placement {
   worst: Worst?,
   // The sum of demand times distance, over the nodes that are served.
   total_trip: Int,
+  // The nodes that have demand and no hub in range, in order. If the goal has no range, any hub
+  // that's connected is in range.
+  missed: List<Int>,
   // What the new hubs cost together.
   cost: Int,
   // What the goal makes small: the worst trip, the total trip, or the number of new hubs.
@@ -53,10 +59,14 @@ pub fn describe(task: Task, layout: Layout, take swaps: List<Swap>) -> Placement
   claim result.trips == task.trips(layout) and result.swaps == old swaps
   claim is_worst(task.demand, result.trips, task.demand.size, result.worst)
   claim result.total_trip == travel(task.demand, result.trips, task.demand.size)
+  claim result.missed == missed_by(task.goal, task.demand, result.trips)
   claim result.cost == task.cost_of(layout.hubs)
   claim result.objective == objective(task, layout)
   claim result.objective == result.figure_for(task.goal, task.existing.size)
-  claim every hub in result.hubs { hub.is_true_to(task.demand, result.trips, result.backups) }
+  claim every hub in result.hubs {
+    hub.is_true_to(task.goal, task.demand, result.trips, result.backups)
+  }
+
   claim are_in_order(result.hubs)
 
   proof choices_are_nearest(layout, task.network)
@@ -69,6 +79,7 @@ pub fn describe(task: Task, layout: Layout, take swaps: List<Swap>) -> Placement
     backups,
     worst: worst_served(task, layout),
     total_trip: total_trip(task, layout),
+    missed: missed_nodes(task, layout),
     cost: cost(task, layout),
     objective: objective(task, layout),
     swaps,

@@ -33,6 +33,14 @@ test "a hub that's out of range serves nobody, and is nobody's backup" {
 test "losing a hub sends its users to their backups, and strands those without one" {
   problem = Problem { ..road([3, 1, 4, 2]), demand: [1, 1, 10, 1, 1] }
   placement = described(problem, :cover_within(4), [1, 3])
-  expect placement.hubs[0].loss == Loss { stranded: [0, 1], extra_trip: 10 * 3, worst_trip: 4 }
-  expect placement.hubs[1].loss == Loss { stranded: [3, 4], extra_trip: 0, worst_trip: 3 }
+  expect placement.hubs[0].loss
+    == Loss { stranded: [0, 1], extra_trip: 10 * 3, worst_trip: 4, extra_missed: 2 }
+  expect placement.hubs[1].loss
+    == Loss { stranded: [3, 4], extra_trip: 0, worst_trip: 3, extra_missed: 2 }
+}
+
+test "a node is missed only if it has demand, and no hub in range" {
+  problem = Problem { ..road([3, 1, 1]), demand: [1, 1, 0, 1, 1] }
+  expect described(problem, :cover_within(3), [0]).missed == [3, 4]
+  expect described(problem, :shortest_total(1), [0]).missed == [4]
 }

@@ -3,7 +3,7 @@
 part proofs/rules
 
 import ./layout { Layout, Trip, choices_are_nearest }
-import ./measures { is_objective, is_worst, travel }
+import ./measures { is_objective, is_worst, missed_by, travel }
 import ./routes { empty_route, has_route, is_connected, route_connects, same_piece, way_back }
 import ./seeding { are_apart, has_customer, is_sparse, takes }
 import ./problem { Goal, Problem }
@@ -85,14 +85,15 @@ pub spec fn serves_all_in_reach(problem: Problem, goal: Goal, trips: [Trip?]) ->
 pub spec fn has_true_figures(problem: Problem, goal: Goal, placement: Placement) -> Bool {
   is_worst(problem.demand, placement.trips, problem.demand.size, placement.worst)
     and placement.total_trip == travel(problem.demand, placement.trips, problem.demand.size)
+    and placement.missed == missed_by(goal, problem.demand, placement.trips)
     and placement.cost == problem.cost_of(placement.hub_nodes())
     and placement.objective == placement.figure_for(goal, problem.existing_count())
 }
 
 // Each hub is listed once, and its users, their demand and its loss follow from the trips.
-pub spec fn has_true_hubs(problem: Problem, placement: Placement) -> Bool {
+pub spec fn has_true_hubs(problem: Problem, goal: Goal, placement: Placement) -> Bool {
   are_in_order(placement.hubs) and every hub in placement.hubs {
-    hub.is_true_to(problem.demand, placement.trips, placement.backups)
+    hub.is_true_to(goal, problem.demand, placement.trips, placement.backups)
   }
 }
 

@@ -95,6 +95,12 @@ pub fn Task.trip(self, layout: Layout, node: Int) -> Trip? {
   within(layout.choices[node].nearest, @goal.range())
 }
 
+pub fn Task.is_in_range(self, trip: Trip?) -> Bool {
+  claim result == reaches(@goal, trip)
+
+  within(trip, @goal.target()) is not none
+}
+
 // Whether a node has to be served, and isn't.
 pub fn Task.is_waiting(self, layout: Layout, node: Int) -> Bool {
   require 0 <= node < @ideal.size, node < layout.choices.size
@@ -165,5 +171,10 @@ pub spec fn Task.cost_of(self, hubs: Set<Int>) -> Int {
 }
 
 pub spec fn Task.price_at(self, node: Int) -> Int { @prices.get(node) else 0 }
+
+// There is a trip, and it's in range.
+pub spec fn reaches(goal: Goal, trip: Trip?) -> Bool {
+  trip is some(found) and goal.reaches(found.distance)
+}
 
 pub spec fn demand_at(demand: [Int], node: Int) -> Int { demand.get(node) else 0 }

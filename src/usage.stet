@@ -2,7 +2,8 @@
 
 import ./layout { Trip }
 import ./measures { trip_at }
-import ./task { Task, demand_at, under_ceiling, within_budget }
+import ./problem { Goal }
+import ./task { Task, demand_at, reaches, under_ceiling, within_budget }
 
 pub data Hub {
   node: Int,
@@ -15,12 +16,14 @@ pub data Hub {
 
 // What would happen if just this hub were lost, and its users went to their backups.
 pub data Loss {
-  // The users that have no backup, in order. They aren't counted in the two figures below.
+  // The users that have no backup, in order. They aren't counted in the two trips below.
   stranded: List<Int>,
   // How much farther the other users would go, as a sum of demand times distance.
   extra_trip: Int,
   // The worst trip in the whole network afterward, or 0 if nobody with demand would be served.
   worst_trip: Int,
+  // The demand that's in range now, and then wouldn't be. It counts stranded users too.
+  extra_missed: Int,
 }
 
 pub fn describe_hubs(task: Task, nodes: [Int], trips: [Trip?], backups: [Trip?]) -> List<Hub> {
@@ -34,7 +37,7 @@ pub fn describe_hubs(task: Task, nodes: [Int], trips: [Trip?], backups: [Trip?])
     hub.node == nodes[at] and hub.is_existing == task.existing.has(hub.node)
   }
 
-  claim every hub in result { hub.is_true_to(task.demand, trips, backups) }
+  claim every hub in result { hub.is_true_to(task.goal, task.demand, trips, backups) }
 
   users = users_by_node(trips)
   leaders = two_longest(task.demand, trips, nodes, users)
@@ -59,12 +62,15 @@ fn loss_of(
   proved require are_choices(task, trips, backups)
   proved require users == users_of(trips, hub),
     is_longest_elsewhere(task.demand, trips, hub, elsewhere)
-  claim result.is_true_to(task.demand, trips, backups, hub)
+  claim result.is_true_to(task.goal, task.demand, trips, backups, hub)
 
+  reliant =
+    users.filter(user => task.is_in_range(trips[user]) and not task.is_in_range(backups[user]))
   Loss {
     stranded: users.filter(user => backups[user] is none),
     extra_trip: extra_trip(task, trips, backups, users),
     worst_trip: max(longest_trip(task.demand, backups, users), elsewhere),
+    extra_missed: total_demand(task, reliant),
   }
 }
 
@@ -172,10 +178,16 @@ pub fn users_by_node(trips: [Trip?]) -> List<List<Int>> {
   users
 }
 
-pub spec fn Hub.is_true_to(self, demand: [Int], trips: [Trip?], backups: [Trip?]) -> Bool {
+pub spec fn Hub.is_true_to(
+  self,
+  goal: Goal,
+  demand: [Int],
+  trips: [Trip?],
+  backups: [Trip?],
+) -> Bool {
   @users == users_of(trips, @node)
     and @demand == @users.sum(user => demand_at(demand, user))
-    and @loss.is_true_to(demand, trips, backups, @node)
+    and @loss.is_true_to(goal, demand, trips, backups, @node)
 }
 
 pub spec fn users_of(trips: [Trip?], hub: Int) -> [Int] {
@@ -186,6 +198,7 @@ pub spec fn users_of(trips: [Trip?], hub: Int) -> [Int] {
 
 pub spec fn Loss.is_true_to(
   self,
+  goal: Goal,
   demand: [Int],
   trips: [Trip?],
   backups: [Trip?],
@@ -194,6 +207,7 @@ pub spec fn Loss.is_true_to(
   users = users_of(trips, lost)
   @stranded == users.filter(user => trip_at(backups, user) is none)
     and @extra_trip == users.sum(user => detour(demand, trips, backups, user))
+    and @extra_missed == reliant_on(goal, trips, backups, lost).sum(user => demand_at(demand, user))
     and (every node in 0..trips.size {
       if demand_at(demand, node) > 0 and trip_without(trips, backups, lost, node) is some(trip) {
         trip.distance <= @worst_trip
@@ -203,6 +217,13 @@ pub spec fn Loss.is_true_to(
       demand_at(demand, node) > 0
         and trip_without(trips, backups, lost, node)?.distance == @worst_trip
     })
+}
+
+// The users that have this hub in range, and no other.
+pub spec fn reliant_on(goal: Goal, trips: [Trip?], backups: [Trip?], hub: Int) -> [Int] {
+  users_of(trips, hub).filter(user => {
+    reaches(goal, trip_at(trips, user)) and not reaches(goal, trip_at(backups, user))
+  })
 }
 
 // The trip that a node would make if one hub were lost.

@@ -85,6 +85,7 @@ fn expect_nearest_trips(model: Model, goal: Goal, hubs: [Int], placement: Placem
 
 fn expect_true_figures(model: Model, goal: Goal, hubs: [Int], placement: Placement) {
   expect placement.objective == model.objective(goal, hubs)
+  expect placement.missed == model.missed(goal, hubs)
   expect placement.cost == model.cost(hubs)
   expect placement.total_trip == model.total(goal, hubs)
 
@@ -108,7 +109,9 @@ fn expect_true_losses(model: Model, goal: Goal, hubs: [Int], placement: Placemen
     // The total also falls, by the trips that the stranded no longer make.
     given_up = stranded.sum(node => model.problem.demand[node] * model.distance(goal, hubs, node))
     extra_trip = model.total(goal, rest) + given_up - model.total(goal, hubs)
-    expect hub.loss == Loss { stranded, extra_trip, worst_trip: model.worst(goal, rest) }
+    extra_missed = model.missed_demand(goal, rest) - model.missed_demand(goal, hubs)
+    worst_trip = model.worst(goal, rest)
+    expect hub.loss == Loss { stranded, extra_trip, worst_trip, extra_missed }
   }
 }
 

@@ -1,6 +1,6 @@
 // Worked cases for prices, budgets and who is missed.
 
-import hubs { Goal, Problem, Refusal, place }
+import hubs { Goal, Loss, Problem, Refusal, place }
 import ./samples { road }
 
 const limit = 1_000_000_000_000_000_000
@@ -16,9 +16,12 @@ fn villages(prices: List<Int>? = none) -> Problem {
   }
 }
 
-test "the shortest total takes the dear site, and says what it costs" {
+test "the shortest total takes the dear site, and says what it costs and what losing it would miss" {
   placement = place(Problem { ..road([5]), demand: [3, 4], prices: [1, 50] }, :shortest_total(1))
   expect placement.new_sites() == [1] and placement.cost == 50 and placement.objective == 15
+  expect placement.missed.is_empty()
+  expect placement.hubs[0].loss
+    == Loss { stranded: [0, 1], extra_trip: 0, worst_trip: 0, extra_missed: 7 }
 }
 
 test "bad prices are refused under every goal" {

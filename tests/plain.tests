@@ -65,6 +65,15 @@ pub fn Model.worst(self, goal: Goal, hubs: [Int]) -> Int {
   customers.map(node => @distance(goal, hubs, node)).max() else 0
 }
 
+// The nodes that have demand and no hub in range.
+pub fn Model.missed(self, goal: Goal, hubs: [Int]) -> List<Int> {
+  @nodes().filter(node => @problem.demand[node] > 0 and @usable(goal, hubs, node).is_empty())
+}
+
+pub fn Model.missed_demand(self, goal: Goal, hubs: [Int]) -> Int {
+  @missed(goal, hubs).sum(node => @problem.demand[node])
+}
+
 pub fn Model.cost(self, hubs: [Int]) -> Int {
   added = hubs.filter(hub => not @problem.existing.has(hub))
   if @problem.prices is some(prices) { added.sum(hub => prices[hub]) } else { added.size }

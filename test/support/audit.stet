@@ -81,6 +81,8 @@ fn Audit.check_figures(self, hubs: [Int], placement: Placement) {
   worst = @nodes().find_where(node => @problem.demand[node] > 0 and distances[node] == distance)
   confirm(placement.worst == worst.map(node => Worst { node, distance }), "the worst-served node")
   confirm(placement.total_trip == @total(distances), "the total trip")
+  confirm(placement.missed == @missed(distances), "the missed nodes")
+  confirm(placement.cost == @price_of(hubs), "the cost")
 }
 
 // Takes each hub away, and measures everything again.
@@ -88,7 +90,8 @@ fn Audit.check_losses(self, hubs: [Int], placement: Placement) {
   before = @distances(hubs)
   for hub in placement.hubs {
     after = @distances(hubs.filter(other => other != hub.node))
-    var loss = Loss { stranded: [], extra_trip: 0, worst_trip: @longest(after) }
+    extra_missed = @missed_demand(after) - @missed_demand(before)
+    var loss = Loss { stranded: [], extra_trip: 0, worst_trip: @longest(after), extra_missed }
     for node, demand in @problem.demand {
       usual = before[node] else continue
       if after[node] is some(longer) {
@@ -181,6 +184,19 @@ fn Audit.left_out(self, distances: [Int?]) -> List<Int> {
 
 fn Audit.cost(self, distances: [Int?]) -> Int {
   if @goal is :shortest_worst(_) { @longest(distances) } else { @total(distances) }
+}
+
+fn Audit.missed(self, distances: [Int?]) -> List<Int> {
+  @nodes().filter(node => @problem.demand[node] > 0 and distances[node] is none)
+}
+
+fn Audit.missed_demand(self, distances: [Int?]) -> Int {
+  @missed(distances).sum(node => @problem.demand[node])
+}
+
+fn Audit.price_of(self, hubs: [Int]) -> Int {
+  added = @new_hubs(hubs)
+  if @problem.prices is some(prices) { added.sum(hub => prices[hub]) } else { added.size }
 }
 
 fn Audit.total(self, distances: [Int?]) -> Int {
