@@ -38,6 +38,7 @@ pub fn place(problem: Problem, goal: Goal) -> Placement fails Refusal {
   claim if succeeds { rules.keeps_existing_hubs(problem, result) }
   claim if succeeds { rules.uses_permitted_sites(problem, result) }
   claim if succeeds { rules.keeps_to_count(problem, goal, result) }
+  claim if succeeds { rules.has_no_spare_hub(goal, result) }
   claim if succeeds { rules.serves_all_in_reach(problem, goal, result.trips) }
   claim if succeeds { rules.has_true_figures(problem, goal, result) }
   claim if succeeds { rules.has_true_hubs(problem, goal, result) }

@@ -24,7 +24,9 @@ pub type Forecast {
   closings: List<Closing>,
   // For each node that has a hub, where that is in `closings`.
   positions: List<Int?>,
-  // The position of the new hub that's cheapest to close, of those that would strand nobody.
+  // The new hubs that could each close with no site opened, and strand nobody.
+  pub readonly unneeded: List<Spare>,
+  // The position of the one among those that's cheapest to close.
   cheapest: Int?,
 }
 
@@ -65,11 +67,13 @@ pub fn Forecast.new(task: Task, layout: Layout, range: Int) -> Forecast {
 
   proof within_budget(task, range_list(0, task.demand.size))
   free = List.filled_by(closings.size, at => at).filter(at => closings[at].is_possible(task))
-  Forecast { range, too_far, closings, positions, cheapest: free.min_by(at => closings[at].detour) }
+  unneeded = free.map(at => Spare { hub: closings[at].hub, change: closings[at].detour })
+  cheapest = free.min_by(at => closings[at].detour)
+  Forecast { range, too_far, closings, positions, unneeded, cheapest }
 }
 
 // The new hubs that could each close once a site had opened, and leave every trip in range.
-// `catchment` is that site's, for this range. Pass an empty one to open nothing.
+// `catchment` is that site's, for this range.
 //
 // Of the hubs whose users the site doesn't reach, it lists only the one that was cheapest anyway,
 // since no other could be a better choice. So its time doesn't depend on how many hubs there are.

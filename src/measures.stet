@@ -7,12 +7,12 @@ import ./task { Task, demand_at, reaches, under_ceiling, within_budget }
 // The number that the goal makes small.
 pub fn objective(task: Task, layout: Layout) -> Int {
   proved require layout.is_settled(task.network)
-  claim is_score(task, layout, result) and result >= -task.existing.size
+  claim is_score(task, layout, result) and result >= 0
 
   match task.goal {
     :shortest_worst(_) => worst_served(task, layout)?.distance else 0
     :shortest_total(_) => total_trip(task, layout)
-    :cover_within(_) => task.new_hub_count(layout)
+    :cover_within(_) => cost(task, layout)
   }
 }
 
@@ -75,27 +75,21 @@ pub fn total_trip(task: Task, layout: Layout) -> Int {
 }
 
 pub spec fn is_score(task: Task, layout: Layout, value: Int) -> Bool {
-  is_objective(
-    task.goal,
-    task.demand,
-    task.trips(layout),
-    layout.hubs.size - task.existing.size,
-    value,
-  )
+  is_objective(task.goal, task.demand, task.trips(layout), task.cost_of(layout.hubs), value)
 }
 
-// Whether this is the goal's objective, for these trips and this number of new hubs.
+// Whether this is the goal's objective, for these trips and this cost of the new hubs.
 pub spec fn is_objective(
   goal: Goal,
   demand: [Int],
   trips: [Trip?],
-  new_hubs: Int,
+  spent: Int,
   value: Int,
 ) -> Bool {
   match goal {
     :shortest_worst(_) => is_longest(demand, trips, value)
     :shortest_total(_) => value == travel(demand, trips, demand.size)
-    :cover_within(_) => value == new_hubs
+    :cover_within(_) => value == spent
   }
 }
 

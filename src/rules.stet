@@ -30,6 +30,16 @@ pub spec fn keeps_to_count(problem: Problem, goal: Goal, placement: Placement) -
   }
 }
 
+// Each new hub is needed. The losses that this goes by are true, by `has_true_hubs`.
+pub spec fn has_no_spare_hub(goal: Goal, placement: Placement) -> Bool {
+  every hub in placement.hubs {
+    hub.is_existing or match goal {
+      :shortest_worst(_) | :shortest_total(_) => true
+      :cover_within(_) => hub.loss.stranded.size > 0
+    }
+  }
+}
+
 // Each node's trip is to its nearest hub, and its backup is to the nearest of the others.
 pub spec fn assigns_nearest(problem: Problem, goal: Goal, placement: Placement) -> Bool {
   placement.trips.size == problem.demand.size
@@ -87,7 +97,7 @@ pub spec fn has_true_figures(problem: Problem, goal: Goal, placement: Placement)
     and placement.total_trip == travel(problem.demand, placement.trips, problem.demand.size)
     and placement.missed == missed_by(goal, problem.demand, placement.trips)
     and placement.cost == problem.cost_of(placement.hub_nodes())
-    and placement.objective == placement.figure_for(goal, problem.existing_count())
+    and placement.objective == placement.figure_for(goal)
 }
 
 // Each hub is listed once, and its users, their demand and its loss follow from the trips.
@@ -142,7 +152,7 @@ spec fn Stage.keeps_rules(self, problem: Problem, goal: Goal) -> Bool {
 }
 
 spec fn Stage.has_objective(self, problem: Problem, goal: Goal, value: Int) -> Bool {
-  is_objective(goal, problem.demand, @trips, @hubs.size - problem.existing_count(), value)
+  is_objective(goal, problem.demand, @trips, problem.cost_of(@hubs.keys()), value)
 }
 
 // The goal asks for fewer new hubs than it takes to serve everyone in reach, which is `needed`.

@@ -3,6 +3,7 @@
 part proofs/seeding
 
 import ./layout { Layout, choices_are_nearest, connected_is_served }
+import ./needs { close_idle, has_none_idle }
 import ./probe { Probe }
 import ./problem { Refusal }
 import ./routes { is_connected, route_connects, same_piece, way_back }
@@ -73,16 +74,22 @@ fn site_for_farthest(task: Task, layout: Layout) -> Int? {
 
 // A site's gain is how many waiting nodes it reaches. That only falls as hubs open, so one that was
 // counted earlier is still an upper bound.
-data Bid { site: Int, gain: Int }
+data Bid { site: Int, price: Int, gain: Int }
 
-fn is_better(a: Bid, b: Bid) -> Bool { a.gain > b.gain or (a.gain == b.gain and a.site < b.site) }
+// Goes by the gain for the price, then by the gain, and then to the lower site.
+fn is_better(a: Bid, b: Bid) -> Bool {
+  lead = i128(a.gain) * b.price - i128(b.gain) * a.price
+  if lead != 0 { return lead > 0 }
+  a.gain > b.gain or (a.gain == b.gain and a.site < b.site)
+}
 
-// Opens the site that reaches the most waiting nodes, until none is waiting.
+// Opens the site that reaches the most waiting nodes for its price, until none is waiting.
 pub fn greedy_cover(task: Task) -> Layout {
-  claim task.allows(result) and task.serves_all(result)
+  claim task.allows(result) and task.serves_all(result) and has_none_idle(task, result)
 
   var layout = Layout(task.network, task.existing.keys()), probe = Probe(task.demand.size)
-  var bids = Heap.of(task.sites.map(site => Bid { site, gain: Int.max_value() }), is_better)
+  hopes = task.sites.map(site => Bid { site, price: task.prices[site], gain: Int.max_value() })
+  var bids = Heap.of(hopes, is_better)
   proof choices_are_nearest(layout, task.network)
   while not task.is_met_by(layout) {
     invariant task.allows(layout) and probe.is_ready(task.demand.size)
@@ -94,6 +101,7 @@ pub fn greedy_cover(task: Task) -> Layout {
     proof choices_are_nearest(layout, task.network)
   }
 
+  _ = close_idle(task, edit layout)
   layout
 }
 
@@ -112,7 +120,7 @@ fn best_bidder(task: Task, layout: Layout, edit bids: Heap<Bid>, edit probe: Pro
     probe.visit_catchment(task.network, layout, bid.site, task.goal.range())
     gain = probe.visits.count(visit => task.is_waiting(layout, visit.node))
     if gain >= bid.gain { return bid.site }
-    if gain > 0 { bids.push(Bid { site: bid.site, gain }, is_better) }
+    if gain > 0 { bids.push(Bid { ..bid, gain }, is_better) }
   }
 }
 

@@ -44,3 +44,7 @@ test "covering reaches nodes without demand, and leaves those that no site reach
   problem = Problem { ..road([5, 5]), demand: [0, 1, 1], sites: :only([0, 1]) }
   expect covering(problem, 4) == [0, 1]
 }
+
+test "covering goes by the nodes that a site reaches for its price" {
+  expect covering(Problem { ..road([1, 1]), prices: [3, 9, 2] }, 1) == [2, 0]
+}

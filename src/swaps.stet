@@ -5,6 +5,7 @@
 import ./forecast { Forecast, Spare }
 import ./layout { Choices, Layout, choices_are_nearest }
 import ./measures { is_score, objective, worst_served }
+import ./needs { close_idle, has_none_idle, is_spare }
 import ./probe { Probe }
 import ./task { Task }
 import ./usage { users_by_node }
@@ -25,12 +26,12 @@ pub fn improve(task: Task, edit layout: Layout) -> List<Swap> {
     // The layout keeps the rules after every swap, and not just after the last.
     invariant task.allows(layout) and task.serves_all(layout)
     invariant is_history(task, swaps, layouts, layout)
-    decreases objective(task, layout) + task.existing.size
+    decreases objective(task, layout)
 
     found = match task.goal {
       :shortest_worst(_) => shorten_worst(task, edit layout, edit probe)
       :shortest_total(_) => shorten_total(task, edit layout, edit probe, resume_at)
-      :cover_within(_) => save_a_hub(task, edit layout, edit probe, resume_at)
+      :cover_within(_) => lower_cost(task, edit layout, edit probe, resume_at)
     }
 
     swap = found else return swaps
@@ -130,8 +131,8 @@ fn longest_after(task: Task, layout: Layout, probe: Probe, closed: Int, nodes: [
 
 fn cheapest(spares: [Spare]) -> Spare? { spares.min_by(spare => spare.change) }
 
-// Closes a hub that isn't needed, or else replaces two hubs with one.
-fn save_a_hub(task: Task, edit layout: Layout, edit probe: Probe, resume_at: Int) -> Swap? {
+// Closes a hub that isn't needed, or else replaces one or two hubs with a site that costs less.
+fn lower_cost(task: Task, edit layout: Layout, edit probe: Probe, resume_at: Int) -> Swap? {
   proved require task.allows(layout), task.serves_all(layout), probe.is_ready(task.demand.size)
   claim probe.is_ready(task.demand.size)
   claim is_step(task, old layout, layout, result)
@@ -140,20 +141,39 @@ fn save_a_hub(task: Task, edit layout: Layout, edit probe: Probe, resume_at: Int
   }
 
   forecast = Forecast(task, layout, task.goal.range())
-  if cheapest(forecast.spares(task, layout, [])) is some(spare) {
+  if forecast.unneeded.min_by(spare => (-task.prices[spare.hub], spare.change)) is some(spare) {
     return try_swap(task, edit layout, none, [spare.hub])
   }
 
   for site in vacant_sites(task, layout, resume_at) {
     invariant identical(layout, old layout)
 
-    // Two hubs that could each close may not both be able to, if they back each other up.
-    spares = spares_with(task, layout, forecast, edit probe, site)
-    for at, first in spares {
-      for second in spares[at + 1..] {
-        pair = [first.hub, second.hub]
-        if try_swap(task, edit layout, site, pair) is some(swap) { return swap }
-      }
+    hubs = spares_with(task, layout, forecast, edit probe, site).map(spare => spare.hub)
+    if replace_hubs(task, edit layout, site, hubs) is some(swap) { return swap }
+  }
+
+  none
+}
+
+// Opens the site in place of one or two of these hubs, if they cost more than it does.
+fn replace_hubs(task: Task, edit layout: Layout, site: Int, hubs: [Int]) -> Swap? {
+  proved require task.allows(layout), is_vacant(task, layout, site)
+  proved require every hub in hubs { is_movable(task, layout, hub) }
+  claim is_step(task, old layout, layout, result)
+  claim if result is some(swap) {
+    swap.improves(objective(task, old layout), objective(task, layout))
+  }
+
+  dearest = try hubs.max_by(hub => task.prices[hub])
+  if task.prices[dearest] > task.prices[site] {
+    return try_swap(task, edit layout, site, [dearest])
+  }
+
+  // Two hubs that could each close may not both be able to, if they back each other up.
+  for at, first in hubs {
+    for second in hubs[at + 1..] {
+      if task.prices[first] + task.prices[second] <= task.prices[site] { continue }
+      if try_swap(task, edit layout, site, [first, second]) is some(swap) { return swap }
     }
   }
 
@@ -186,7 +206,8 @@ fn spares_with(
   forecast.spares(task, layout, probe.visits)
 }
 
-// Makes the swap only if everyone is still served, and the objective is strictly smaller.
+// Makes the swap only if everyone is still served, and the objective is strictly smaller. It
+// also closes the hubs that this leaves idle.
 fn try_swap(task: Task, edit layout: Layout, opened: Int?, closed: [Int]) -> Swap? {
   proved require task.allows(layout), if opened is some(site) { is_vacant(task, layout, site) }
   proved require closed.size > 0, every hub in closed { is_movable(task, layout, hub) }
@@ -213,11 +234,13 @@ fn try_swap(task: Task, edit layout: Layout, opened: Int?, closed: [Int]) -> Swa
     trial.close(task.network, hub)
   }
 
+  if not task.is_met_by(trial) { return none }
+  idle = close_idle(task, edit trial)
   before = objective(task, layout)
   after = objective(task, trial)
-  if after >= before or not task.is_met_by(trial) { return none }
+  if after >= before or (opened is some(site) and idle.has(site)) { return none }
   layout = trial
-  Swap { opened, closed, before, after }
+  Swap { opened, closed: closed + idle, before, after }
 }
 
 spec fn is_vacant(task: Task, layout: Layout, site: Int) -> Bool {

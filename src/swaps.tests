@@ -48,3 +48,20 @@ test "two hubs don't both close if a node has only them" {
   problem = Problem { demand: [1, 1, 1, 1], edges }
   expect swaps_from(problem, :cover_within(1), [1, 2]).is_empty()
 }
+
+test "covering replaces a hub with a cheaper one, and closes the free hub that this makes spare" {
+  problem = Problem { ..road([1, 1]), prices: [9, 2, 0] }
+  expect swaps_from(problem, :cover_within(1), [0, 2])
+    == [Swap { opened: 1, closed: [0, 2], before: 9, after: 2 }]
+}
+
+test "covering replaces two hubs only with a site that costs less than both together" {
+  swaps = swaps_from(Problem { ..road([1, 1]), prices: [2, 4, 3] }, :cover_within(1), [0, 2])
+  expect swaps == [Swap { opened: 1, closed: [0, 2], before: 5, after: 4 }]
+  expect swaps_from(Problem { ..road([1, 1]), prices: [2, 5, 3] }, :cover_within(1), [0, 2]) == []
+}
+
+test "of two hubs that back each other up, covering drops the dearer" {
+  expect swaps_from(Problem { ..road([1]), prices: [1, 2] }, :cover_within(1), [0, 1])
+    == [Swap { opened: none, closed: [1], before: 3, after: 1 }]
+}

@@ -45,6 +45,7 @@ fn expect_rules(problem: Problem, goal: Goal) {
   expect_true_losses(model, goal, hubs, placement)
   expect_improving_swaps(model, goal, hubs, placement)
   expect_no_swap_left(model, goal, hubs, placement)
+  expect_no_spare_hub(model, goal, hubs, placement)
 }
 
 // Whether the goal's count is too few to serve everyone, and `needed` is the least that can.
@@ -142,6 +143,13 @@ fn expect_no_swap_left(model: Model, goal: Goal, hubs: [Int], placement: Placeme
   }
 }
 
+fn expect_no_spare_hub(model: Model, goal: Goal, hubs: [Int], placement: Placement) {
+  for site in placement.new_sites() {
+    rest = hubs.filter(hub => hub != site)
+    if goal is :cover_within(_) { expect not model.serves_all(goal, rest) }
+  }
+}
+
 test "the worst trip is at most three times the best that's possible" {
   count = each(1, 2, 3)
   goal: Goal = :shortest_worst(count)
@@ -162,13 +170,19 @@ fn enlarged(problem: Problem) -> Problem {
     ..problem,
     edges: problem.edges.map(edge => Edge { ..edge, length: edge.length * length_scale }),
     demand: problem.demand.map(amount => amount * demand_scale),
+    prices: problem.prices.map(prices => {
+      prices.map(price => price * (1_000_000_000_000_000_000 / max(prices.sum(), 1)))
+    }),
   }
 }
 
 test "nothing overflows with the largest numbers that are accepted" {
   goal: Goal =
     each(:shortest_worst(2), :shortest_total(2), :cover_within(each(1 << 26, Int.max_value())))
-  for seed in 0..100 { expect_rules(enlarged(tangle(seed)), goal) }
+  for seed in 0..100 {
+    expect_rules(enlarged(tangle(seed)), goal)
+    expect_rules(enlarged(with_prices(tangle(seed), seed)), goal)
+  }
 }
 
 type Node = Int where 0 <= it < 6
@@ -179,6 +193,7 @@ test "placements on generated networks keep every rule" (
   roads: List<(Node, Node, Small)>,
   sites: List<Node>,
   existing: List<Node>,
+  prices: [Small; 6]?,
   amount: Small,
 ) {
   problem = Problem {
@@ -186,6 +201,7 @@ test "placements on generated networks keep every rule" (
     edges: roads.map(((from, to, length)) => Edge { from, to, length }),
     sites: :only(sites.map(site => Int(site))),
     existing: existing.first_items(2).map(hub => Int(hub)),
+    prices: prices.map(given => given.map(price => Int(price))),
   }
 
   goals: List<Goal> = [:shortest_worst(amount), :shortest_total(amount), :cover_within(amount)]

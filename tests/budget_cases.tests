@@ -16,6 +16,19 @@ fn villages(prices: List<Int>? = none) -> Problem {
   }
 }
 
+test "covering takes two cheap sites over one dear one" {
+  plain = place(road([5, 5]), :cover_within(5))
+  expect plain.new_sites() == [1] and plain.objective == 1
+
+  priced = place(Problem { ..road([5, 5]), prices: [2, 9, 3] }, :cover_within(5))
+  expect priced.new_sites() == [0, 2] and priced.objective == 5 and priced.cost == 5
+}
+
+test "a free site isn't opened unless it's needed" {
+  placement = place(Problem { ..road([5, 5]), prices: [0, 1, 9] }, :cover_within(5))
+  expect placement.new_sites() == [1] and placement.cost == 1
+}
+
 test "the shortest total takes the dear site, and says what it costs and what losing it would miss" {
   placement = place(Problem { ..road([5]), demand: [3, 4], prices: [1, 50] }, :shortest_total(1))
   expect placement.new_sites() == [1] and placement.cost == 50 and placement.objective == 15

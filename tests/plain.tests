@@ -83,7 +83,7 @@ pub fn Model.objective(self, goal: Goal, hubs: [Int]) -> Int {
   match goal {
     :shortest_worst(_) => @worst(goal, hubs)
     :shortest_total(_) => @total(goal, hubs)
-    :cover_within(_) => hubs.count(hub => not @problem.existing.has(hub))
+    :cover_within(_) => @cost(hubs)
   }
 }
 

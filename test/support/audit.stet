@@ -50,7 +50,7 @@ fn Audit.check_layout(self, hubs: [Int], objective: Int) {
       confirm(added.size <= count, "the number of hubs")
       confirm(objective == @cost(distances), "the objective")
     }
-    :cover_within(_) => confirm(objective == added.size, "the objective")
+    :cover_within(_) => confirm(objective == @price_of(hubs), "the objective")
   }
 }
 
