@@ -4,7 +4,7 @@
 import ./layout { Layout, Trip, choices_are_nearest }
 import ./probe { Visit, are_visits_in }
 import ./problem { max_travel }
-import ./task { Task, under_ceiling, within, within_budget }
+import ./task { Task, under_ceiling, within, within_limit }
 
 // What closing a hub would do to its users. Those with another hub in range go there, and `detour`
 // is what that adds to the total trip. The rest are stranded.
@@ -51,7 +51,7 @@ pub fn Forecast.new(task: Task, layout: Layout, range: Int) -> Forecast {
 
     invariant every closing in closings { layout.hubs.has(closing.hub) }
 
-    proof within_budget(task, range_list(0, node + 1))
+    proof within_limit(task, range_list(0, node + 1))
     if not task.must_serve(node) { continue }
     nearest = nearest_trip(layout, node)
     edit closing = closings[position(positions, nearest.hub)]
@@ -65,7 +65,7 @@ pub fn Forecast.new(task: Task, layout: Layout, range: Int) -> Forecast {
     }
   }
 
-  proof within_budget(task, range_list(0, task.demand.size))
+  proof within_limit(task, range_list(0, task.demand.size))
   free = List.filled_by(closings.size, at => at).filter(at => closings[at].is_possible(task))
   unneeded = free.map(at => Spare { hub: closings[at].hub, change: closings[at].detour })
   cheapest = free.min_by(at => closings[at].detour)
@@ -99,7 +99,7 @@ pub fn Forecast.spares(self, task: Task, layout: Layout, catchment: [Visit]) -> 
 
     invariant every _, closing in closings { layout.hubs.has(closing.hub) }
 
-    proof within_budget(task, nodes[..at + 1])
+    proof within_limit(task, nodes[..at + 1])
     if not task.must_serve(visit.node) { continue }
     demand = task.demand[visit.node]
     nearest = nearest_trip(layout, visit.node)
@@ -123,7 +123,7 @@ pub fn Forecast.spares(self, task: Task, layout: Layout, catchment: [Visit]) -> 
     }
   }
 
-  proof within_budget(task, nodes)
+  proof within_limit(task, nodes)
   if too_far > 0 { return [] }
   possible = closings.entry_list().filter(entry => entry.value.is_possible(task))
   possible.sorted_by(entry => entry.key).map(entry => {

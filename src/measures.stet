@@ -2,7 +2,7 @@
 
 import ./layout { Layout, Trip, choices_are_nearest }
 import ./problem { Goal, max_cost }
-import ./task { Task, demand_at, reaches, under_ceiling, within_budget }
+import ./task { Task, demand_at, reaches, under_ceiling, within_limit }
 
 // The number that the goal makes small.
 pub fn objective(task: Task, layout: Layout) -> Int {
@@ -65,7 +65,7 @@ pub fn total_trip(task: Task, layout: Layout) -> Int {
     invariant 0 <= total <= range_list(0, node).sum(done => task.ceiling(done))
 
     if task.trip(layout, node) is some(trip) {
-      proof within_budget(task, range_list(0, node + 1))
+      proof within_limit(task, range_list(0, node + 1))
       proof under_ceiling(task, node, trip.distance)
       total += demand * trip.distance
     }
@@ -138,4 +138,23 @@ spec fn trip_length(trips: [Trip?], node: Int) -> Int? { trip_at(trips, node)?.d
 
 pub spec fn trip_at(trips: [Trip?], node: Int) -> Trip? {
   if 0 <= node < trips.size { trips[node] } else { none }
+}
+
+pub fn total_demand(task: Task, nodes: [Int]) -> Int {
+  proved require are_nodes(task, nodes)
+  claim result == nodes.sum(node => demand_at(task.demand, node))
+
+  var total = 0
+  for at, node in nodes {
+    invariant total == nodes[..at].sum(done => demand_at(task.demand, done)) and total >= 0
+
+    proof within_limit(task, nodes[..at + 1])
+    total += task.demand[node]
+  }
+
+  total
+}
+
+pub spec fn are_nodes(task: Task, nodes: [Int]) -> Bool {
+  nodes.all_distinct(node => node) and every node in nodes { 0 <= node < task.demand.size }
 }

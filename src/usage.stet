@@ -3,7 +3,7 @@
 import ./layout { Trip }
 import ./measures { trip_at }
 import ./problem { Goal }
-import ./task { Task, demand_at, reaches, under_ceiling, within_budget }
+import ./task { Task, demand_at, reaches, under_ceiling, within_limit }
 
 pub data Hub {
   node: Int,
@@ -45,7 +45,7 @@ pub fn describe_hubs(task: Task, nodes: [Int], trips: [Trip?], backups: [Trip?])
     node,
     is_existing: task.existing.has(node),
     users: users[node],
-    demand: total_demand(task, users[node]),
+    demand: measures.total_demand(task, users[node]),
     loss: loss_of(task, trips, backups, node, users[node], longest_elsewhere(leaders, node)),
   })
 }
@@ -70,7 +70,7 @@ fn loss_of(
     stranded: users.filter(user => backups[user] is none),
     extra_trip: extra_trip(task, trips, backups, users),
     worst_trip: max(longest_trip(task.demand, backups, users), elsewhere),
-    extra_missed: total_demand(task, reliant),
+    extra_missed: measures.total_demand(task, reliant),
   }
 }
 
@@ -126,7 +126,7 @@ fn longest_trip(demand: [Int], trips: [Trip?], nodes: [Int]) -> Int {
 
 // How much farther these nodes would go to their backups. A stranded node makes no detour.
 fn extra_trip(task: Task, trips: [Trip?], backups: [Trip?], nodes: [Int]) -> Int {
-  proved require are_choices(task, trips, backups), are_nodes(task, nodes)
+  proved require are_choices(task, trips, backups), measures.are_nodes(task, nodes)
   claim result == nodes.sum(node => detour(task.demand, trips, backups, node))
 
   var total = 0
@@ -134,25 +134,10 @@ fn extra_trip(task: Task, trips: [Trip?], backups: [Trip?], nodes: [Int]) -> Int
     invariant 0 <= total <= nodes[..at].sum(done => task.ceiling(done))
 
     if trips[node] is some(usual) and backups[node] is some(longer) {
-      proof within_budget(task, nodes[..at + 1])
+      proof within_limit(task, nodes[..at + 1])
       proof under_ceiling(task, node, longer.distance - usual.distance)
       total += task.demand[node] * (longer.distance - usual.distance)
     }
-  }
-
-  total
-}
-
-fn total_demand(task: Task, nodes: [Int]) -> Int {
-  proved require are_nodes(task, nodes)
-  claim result == nodes.sum(node => demand_at(task.demand, node))
-
-  var total = 0
-  for at, node in nodes {
-    invariant total == nodes[..at].sum(done => demand_at(task.demand, done)) and total >= 0
-
-    proof within_budget(task, nodes[..at + 1])
-    total += task.demand[node]
   }
 
   total
@@ -235,10 +220,6 @@ spec fn detour(demand: [Int], trips: [Trip?], backups: [Trip?], node: Int) -> In
   usual = trip_at(trips, node) else return 0
   longer = trip_at(backups, node) else return 0
   demand_at(demand, node) * (longer.distance - usual.distance)
-}
-
-spec fn are_nodes(task: Task, nodes: [Int]) -> Bool {
-  nodes.all_distinct(node => node) and every node in nodes { 0 <= node < task.demand.size }
 }
 
 // No distance is negative or too long, and a backup is no nearer than the trip.

@@ -26,7 +26,7 @@ proof fn part_of_demand(demand: [Int], nodes: [Int]) {
   part_of_demand(emptied, rest)
 }
 
-pub proof fn within_budget(task: Task, nodes: [Int]) {
+pub proof fn within_limit(task: Task, nodes: [Int]) {
   require nodes.all_distinct(node => node), every node in nodes { 0 <= node < task.demand.size }
   claim nodes.sum(node => demand_at(task.demand, node)) <= max_travel
   claim nodes.sum(node => task.ceiling(node)) <= max_travel
