@@ -1,5 +1,6 @@
 // Chooses the nodes of a network that should host a service, so that the worst or the total trip is
-// short, or so that everyone is within a given distance.
+// short, so that everyone is within a given distance, or so that a budget puts the most demand in
+// range.
 
 pub module
 
@@ -11,6 +12,7 @@ import ./src/problem
 import ./src/report
 import ./src/rules
 import ./src/seeding
+import ./src/spending
 import ./src/swaps
 import ./src/task { Task }
 import ./src/usage
@@ -38,6 +40,7 @@ pub fn place(problem: Problem, goal: Goal) -> Placement fails Refusal {
   claim if succeeds { rules.keeps_existing_hubs(problem, result) }
   claim if succeeds { rules.uses_permitted_sites(problem, result) }
   claim if succeeds { rules.keeps_to_count(problem, goal, result) }
+  claim if succeeds { rules.keeps_to_budget(problem, goal, result) }
   claim if succeeds { rules.has_no_spare_hub(goal, result) }
   claim if succeeds { rules.serves_all_in_reach(problem, goal, result.trips) }
   claim if succeeds { rules.has_true_figures(problem, goal, result) }
@@ -57,6 +60,7 @@ pub fn place(problem: Problem, goal: Goal) -> Placement fails Refusal {
   var layout = match goal {
     :shortest_worst(count) | :shortest_total(count) => seeding.farthest_first(task, count)
     :cover_within(_) => seeding.greedy_cover(task)
+    :most_in_range(budget, _) => spending.greedy_spend(task, budget)
   }
 
   accepted = swaps.improve(task, edit layout)

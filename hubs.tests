@@ -1,7 +1,7 @@
 import ./tests/samples { road }
 
 fn any_goal() -> Goal {
-  each(:shortest_worst(2), :shortest_total(2), :cover_within(2))
+  each(:shortest_worst(2), :shortest_total(2), :cover_within(2), :most_in_range(2, 2))
 }
 
 test "a network without nodes needs no hubs" {

@@ -1,7 +1,8 @@
 // How good a layout is.
 
 import ./layout { Layout, Trip, choices_are_nearest }
-import ./problem { Goal, max_cost }
+import ./probe { Visit, are_visits_in }
+import ./problem { Goal, max_cost, max_travel }
 import ./task { Task, demand_at, reaches, under_ceiling, within_limit }
 
 // The number that the goal makes small.
@@ -13,6 +14,7 @@ pub fn objective(task: Task, layout: Layout) -> Int {
     :shortest_worst(_) => worst_served(task, layout)?.distance else 0
     :shortest_total(_) => total_trip(task, layout)
     :cover_within(_) => cost(task, layout)
+    :most_in_range(_, _) => missed_demand(task, layout)
   }
 }
 
@@ -35,6 +37,32 @@ pub fn missed_nodes(task: Task, layout: Layout) -> List<Int> {
   }
 
   nodes
+}
+
+pub fn missed_demand(task: Task, layout: Layout) -> Int {
+  proved require layout.is_settled(task.network)
+  claim result == demand_of(task.demand, missed_by(task.goal, task.demand, task.trips(layout)))
+  claim result >= 0
+
+  total_demand(task, missed_nodes(task, layout))
+}
+
+// The missed demand at the nodes that a probe visited.
+pub fn missed_among(task: Task, layout: Layout, visits: [Visit]) -> Int {
+  proved require layout.choices.size == task.demand.size, are_visits_in(task.network, visits)
+  claim 0 <= result <= max_travel
+
+  spec nodes = visits.map(visit => visit.node)
+  var total = 0
+  for at, visit in visits {
+    invariant 0 <= total <= demand_of(task.demand, nodes[..at])
+
+    proof within_limit(task, nodes[..at + 1])
+    if not task.is_in_range(layout.choices[visit.node].nearest) { total += task.demand[visit.node] }
+  }
+
+  proof within_limit(task, nodes)
+  total
 }
 
 pub data Worst { node: Int, distance: Int }
@@ -90,6 +118,7 @@ pub spec fn is_objective(
     :shortest_worst(_) => is_longest(demand, trips, value)
     :shortest_total(_) => value == travel(demand, trips, demand.size)
     :cover_within(_) => value == spent
+    :most_in_range(_, _) => value == demand_of(demand, missed_by(goal, demand, trips))
   }
 }
 
@@ -124,6 +153,10 @@ pub spec fn is_worst(demand: [Int], trips: [Trip?], count: Int, worst: Worst?) -
 // The sum of demand times distance, over the first `count` nodes.
 pub spec fn travel(demand: [Int], trips: [Trip?], count: Int) -> Int {
   range_list(0, count).sum(node => demand_at(demand, node) * (trip_length(trips, node) else 0))
+}
+
+pub spec fn demand_of(demand: [Int], nodes: [Int]) -> Int {
+  nodes.sum(node => demand_at(demand, node))
 }
 
 pub spec fn missed_by(goal: Goal, demand: [Int], trips: [Trip?]) -> [Int] {

@@ -1,7 +1,7 @@
 // Which new hubs are needed. One that isn't is spare: whoever it has in range has another hub too.
 
 import ./layout { Layout, choices_are_nearest }
-import ./task { Task, demand_at, reaches }
+import ./task { Task, reaches }
 
 // The new hubs that could each close and leave nobody out of range.
 fn spare_hubs(task: Task, layout: Layout) -> List<Int> {
@@ -21,14 +21,20 @@ fn spare_hubs(task: Task, layout: Layout) -> List<Int> {
   layout.hubs.keys().filter(hub => not is_relied_on[hub] and not task.existing.has(hub))
 }
 
-// The hub that a node relies on, if it has just one in range.
+// The hub that a node relies on, if it has just one in range and the goal cares about it.
 pub fn only_hub(task: Task, layout: Layout, node: Int) -> Int? {
   proved require layout.choices.size == task.demand.size, 0 <= node < task.demand.size
   claim every hub: Int { (result == hub) == relies_on(task, layout, node, hub) }
 
   choices = layout.choices[node]
   is_alone = task.is_in_range(choices.nearest) and not task.is_in_range(choices.second)
-  if is_alone { choices.nearest?.hub } else { none }
+  matters = if task.goal is :cover_within(_) {
+    task.must_serve(node)
+  } else {
+    task.demand[node] > 0
+  }
+
+  if is_alone and matters { choices.nearest?.hub } else { none }
 }
 
 // Closes the spare hubs that no swap could close by itself, and returns them.
@@ -48,9 +54,9 @@ pub fn close_idle(task: Task, edit layout: Layout) -> List<Int> {
     invariant task.allows(layout) and task.serves_all(layout)
     decreases layout.hubs.size
 
-    // Two spare hubs may back each other up, so the rest are found again after each one closes.
+    // Two spare hubs may back each other up, so the dearer goes, and the rest are found again.
     idle = spare_hubs(task, layout).filter(hub => may_idle(task, hub))
-    hub = idle.first() else return closed
+    hub = idle.max_by(spare => task.prices[spare]) else return closed
     layout.close(task.network, hub)
     closed.push(hub)
   }
@@ -64,11 +70,18 @@ fn may_idle(task: Task, hub: Int) -> Bool {
   match task.goal {
     :shortest_worst(_) | :shortest_total(_) => false
     :cover_within(_) => task.prices[hub] == 0 and not task.existing.has(hub)
+    :most_in_range(_, _) => not task.existing.has(hub)
   }
 }
 
 pub spec fn relies_on(task: Task, layout: Layout, node: Int, hub: Int) -> Bool {
   0 <= node < layout.choices.size
+    and node < task.demand.size
+    and (if task.goal is :cover_within(_) {
+      task.ideal[node] is not none
+    } else {
+      task.demand[node] > 0
+    })
     and layout.choices[node].nearest?.hub == hub
     and reaches(task.goal, layout.choices[node].nearest)
     and not reaches(task.goal, layout.choices[node].second)
@@ -86,6 +99,7 @@ pub spec fn has_none_idle(task: Task, layout: Layout) -> Bool {
       match task.goal {
         :shortest_worst(_) | :shortest_total(_) => true
         :cover_within(_) => task.price_at(hub) > 0
+        :most_in_range(_, _) => false
       }
     }
   }

@@ -45,6 +45,21 @@ fn is_contender(layout: Layout, visit: Visit) -> Bool {
   visit.distance < (layout.choices[visit.node].second?.distance else unvisited)
 }
 
+// Visits the nodes in range of the site that are nearer to it than to any hub.
+pub fn Probe.visit_users(edit self, network: Network, layout: Layout, site: Int, range: Int) {
+  proved require @is_ready(network.links.size), 0 <= site < network.links.size
+  proved require layout.choices.size == network.links.size
+  claim @is_ready(network.links.size) and are_visits_in(network, @visits)
+
+  @search(network, site, min(range, network.total_length), visit => is_winner(layout, visit))
+}
+
+fn is_winner(layout: Layout, visit: Visit) -> Bool {
+  require 0 <= visit.node < layout.choices.size
+
+  visit.distance < (layout.choices[visit.node].nearest?.distance else unvisited)
+}
+
 // Visits all the nodes in range of a node.
 pub fn Probe.visit_around(edit self, network: Network, node: Int, range: Int) {
   proved require @is_ready(network.links.size), 0 <= node < network.links.size

@@ -19,8 +19,11 @@ pub data Problem {
   prices: List<Int>? = none,
 }
 
-// The first two hold the most new hubs to place. The last holds the longest trip to allow.
-pub type Goal = shortest_worst(Int) | shortest_total(Int) | cover_within(Int)
+pub type Goal =
+  | shortest_worst(Int)  // Holds the most new hubs to place, as the next does.
+  | shortest_total(Int)
+  | cover_within(Int)                       // Holds the longest trip to allow.
+  | most_in_range(budget: Int, range: Int)  // Its range is only a target, and cuts nobody off.
 
 // The longest trip that counts as being served.
 pub fn Goal.range(self) -> Int {
@@ -31,7 +34,7 @@ pub fn Goal.range(self) -> Int {
 pub fn Goal.target(self) -> Int {
   match self {
     :shortest_worst(_) | :shortest_total(_) => Int.max_value()
-    :cover_within(range) => range
+    :cover_within(range) | :most_in_range(_, range) => range
   }
 }
 
@@ -52,7 +55,7 @@ Refusal is Shown {
       :no_such_node(node) => "there's no node {node}"
       :negative_length(edge) => "the edge from {edge.from} to {edge.to} has a negative length"
       :negative_demand(node) => "node {node} has a negative demand"
-      :negative_goal => "the goal's number of hubs or distance is negative"
+      :negative_goal => "the goal's number of hubs, budget or distance is negative"
       :too_large => "the total length times the total demand is over 10^18, so use larger units"
       :too_few_hubs(needed) => "reaching everyone takes {needed.with_noun("new hub", "new hubs")}"
       :wrong_price_count => "the prices aren't one for each node"
@@ -86,7 +89,7 @@ pub fn Problem.check(self, goal: Goal) fails Refusal {
     for site in sites { @check_node(site) }
   }
 
-  if goal.amount() < 0 { fail :negative_goal }
+  if goal.least_amount() < 0 { fail :negative_goal }
   if not @fits() { fail :too_large }
   if @prices is some(prices) { check_prices(prices, @demand.size) }
 }
@@ -114,10 +117,11 @@ fn Problem.fits(self) -> Bool {
   max(length, 1) <= max_travel / max(demand, 1)
 }
 
-fn Goal.amount(self) -> Int {
+fn Goal.least_amount(self) -> Int {
   match self {
     :shortest_worst(count) | :shortest_total(count) => count
     :cover_within(range) => range
+    :most_in_range(budget, range) => min(budget, range)
   }
 }
 
@@ -166,6 +170,7 @@ spec fn Goal.is_negative(self) -> Bool {
   match self {
     :shortest_worst(count) | :shortest_total(count) => count < 0
     :cover_within(range) => range < 0
+    :most_in_range(budget, range) => budget < 0 or range < 0
   }
 }
 
@@ -180,8 +185,12 @@ pub spec fn Goal.allows(self, length: Int) -> Bool {
 pub spec fn Goal.reaches(self, length: Int) -> Bool {
   match self {
     :shortest_worst(_) | :shortest_total(_) => true
-    :cover_within(range) => length <= range
+    :cover_within(range) | :most_in_range(_, range) => length <= range
   }
+}
+
+pub spec fn Goal.affords(self, cost: Int) -> Bool {
+  if self is :most_in_range(budget, _) { cost <= budget } else { true }
 }
 
 pub spec fn Problem.permits(self, node: Int) -> Bool {
@@ -207,9 +216,14 @@ pub spec fn Problem.price_at(self, node: Int) -> Int {
 
 pub spec fn Problem.may_have_hub(self, node: Int) -> Bool { @permits(node) or @existing.has(node) }
 
-// Covering is for every node. The other goals are for nodes that have demand.
+// The nodes that have to be served if they can be: all of them when covering, none on a budget, and
+// otherwise those that have demand.
 pub spec fn Problem.counts(self, goal: Goal, node: Int) -> Bool {
-  0 <= node < @demand.size and (goal is :cover_within(_) or @demand[node] > 0)
+  0 <= node < @demand.size and match goal {
+    :shortest_worst(_) | :shortest_total(_) => @demand[node] > 0
+    :cover_within(_) => true
+    :most_in_range(_, _) => false
+  }
 }
 
 pub spec fn Problem.is_out_of_reach(self, goal: Goal, node: Int) -> Bool {

@@ -2,7 +2,7 @@
 
 import ./layout { Layout, Trip, choices_are_nearest }
 import ./measures {
-  Worst, cost, is_worst, missed_by, missed_nodes, objective, total_trip, travel, trip_at,
+  Worst, cost, demand_of, is_worst, missed_by, missed_nodes, objective, total_trip, travel, trip_at,
   worst_served,
 }
 import ./problem { Goal }
@@ -26,7 +26,7 @@ pub data Placement {
   missed: List<Int>,
   // What the new hubs cost together.
   cost: Int,
-  // What the goal makes small: the worst trip, the total trip, or the cost.
+  // What the goal makes small: the worst trip, the total trip, the cost, or the missed demand.
   objective: Int,
   // The swaps that led here from the first layout, in order.
   swaps: List<Swap>,
@@ -62,7 +62,7 @@ pub fn describe(task: Task, layout: Layout, take swaps: List<Swap>) -> Placement
   claim result.missed == missed_by(task.goal, task.demand, result.trips)
   claim result.cost == task.cost_of(layout.hubs)
   claim result.objective == objective(task, layout)
-  claim result.objective == result.figure_for(task.goal)
+  claim result.objective == result.figure_for(task.goal, task.demand)
   claim every hub in result.hubs {
     hub.is_true_to(task.goal, task.demand, result.trips, result.backups)
   }
@@ -92,11 +92,12 @@ pub spec fn Placement.has_hub(self, node: Int) -> Bool {
 
 pub spec fn Placement.hub_nodes(self) -> [Int] { @hubs.map(hub => hub.node) }
 
-pub spec fn Placement.figure_for(self, goal: Goal) -> Int {
+pub spec fn Placement.figure_for(self, goal: Goal, demand: [Int]) -> Int {
   match goal {
     :shortest_worst(_) => @worst?.distance else 0
     :shortest_total(_) => @total_trip
     :cover_within(_) => @cost
+    :most_in_range(_, _) => demand_of(demand, @missed)
   }
 }
 

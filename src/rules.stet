@@ -26,8 +26,12 @@ pub spec fn keeps_to_count(problem: Problem, goal: Goal, placement: Placement) -
   match goal {
     :shortest_worst(count) | :shortest_total(count) =>
       placement.hubs.size <= problem.existing_count() + count
-    :cover_within(_) => true
+    :cover_within(_) | :most_in_range(_, _) => true
   }
+}
+
+pub spec fn keeps_to_budget(problem: Problem, goal: Goal, placement: Placement) -> Bool {
+  goal.affords(problem.cost_of(placement.hub_nodes()))
 }
 
 // Each new hub is needed. The losses that this goes by are true, by `has_true_hubs`.
@@ -36,6 +40,7 @@ pub spec fn has_no_spare_hub(goal: Goal, placement: Placement) -> Bool {
     hub.is_existing or match goal {
       :shortest_worst(_) | :shortest_total(_) => true
       :cover_within(_) => hub.loss.stranded.size > 0
+      :most_in_range(_, _) => hub.loss.extra_missed > 0
     }
   }
 }
@@ -97,7 +102,7 @@ pub spec fn has_true_figures(problem: Problem, goal: Goal, placement: Placement)
     and placement.total_trip == travel(problem.demand, placement.trips, problem.demand.size)
     and placement.missed == missed_by(goal, problem.demand, placement.trips)
     and placement.cost == problem.cost_of(placement.hub_nodes())
-    and placement.objective == placement.figure_for(goal)
+    and placement.objective == placement.figure_for(goal, problem.demand)
 }
 
 // Each hub is listed once, and its users, their demand and its loss follow from the trips.
@@ -142,10 +147,12 @@ spec fn is_replay(problem: Problem, goal: Goal, placement: Placement, stages: [S
     }
 }
 
-// The existing hubs are open, the others are on permitted sites, and everyone in reach is served.
+// The existing hubs are open, the others are on permitted sites and within any budget, and everyone
+// who has to be served is.
 spec fn Stage.keeps_rules(self, problem: Problem, goal: Goal) -> Bool {
   (every hub in problem.existing { @hubs.has(hub) })
     and (every hub in @hubs { problem.may_have_hub(hub) })
+    and goal.affords(problem.cost_of(@hubs.keys()))
     and @trips.size == problem.demand.size
     and (every node, trip in @trips { is_nearest(problem, goal, @hubs.keys(), node, trip, none) })
     and serves_all_in_reach(problem, goal, @trips)
@@ -160,7 +167,7 @@ pub spec fn is_too_few(problem: Problem, goal: Goal, needed: Int) -> Bool {
   match goal {
     :shortest_worst(count) | :shortest_total(count) =>
       count < needed and is_fewest(problem, goal, needed)
-    :cover_within(_) => false
+    :cover_within(_) | :most_in_range(_, _) => false
   }
 }
 

@@ -72,12 +72,12 @@ fn site_for_farthest(task: Task, layout: Layout) -> Int? {
   site
 }
 
-// A site's gain is how many waiting nodes it reaches. That only falls as hubs open, so one that was
-// counted earlier is still an upper bound.
-data Bid { site: Int, price: Int, gain: Int }
+// A site's gain is how many waiting nodes it reaches, or on a budget, how much missed demand. That
+// only falls as hubs open, so one that was counted earlier is still an upper bound.
+pub data Bid { site: Int, price: Int, gain: Int }
 
 // Goes by the gain for the price, then by the gain, and then to the lower site.
-fn is_better(a: Bid, b: Bid) -> Bool {
+pub fn is_better(a: Bid, b: Bid) -> Bool {
   lead = i128(a.gain) * b.price - i128(b.gain) * a.price
   if lead != 0 { return lead > 0 }
   a.gain > b.gain or (a.gain == b.gain and a.site < b.site)

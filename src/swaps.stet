@@ -32,6 +32,7 @@ pub fn improve(task: Task, edit layout: Layout) -> List<Swap> {
       :shortest_worst(_) => shorten_worst(task, edit layout, edit probe)
       :shortest_total(_) => shorten_total(task, edit layout, edit probe, resume_at)
       :cover_within(_) => lower_cost(task, edit layout, edit probe, resume_at)
+      :most_in_range(_, _) => none
     }
 
     swap = found else return swaps

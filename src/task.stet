@@ -51,7 +51,12 @@ pub fn Task.new(problem: Problem, goal: Goal) -> Task fails Refusal {
   all_open = Layout(network, sites + problem.existing)
   proof choices_are_nearest(all_open, network)
   ideal = List.filled_by(size, node => {
-    is_wanted = goal is :cover_within(_) or problem.demand[node] > 0
+    is_wanted = match goal {
+      :shortest_worst(_) | :shortest_total(_) => problem.demand[node] > 0
+      :cover_within(_) => true
+      :most_in_range(_, _) => false
+    }
+
     if is_wanted { within(all_open.choices[node].nearest, goal.range()) } else { none }
   })
 

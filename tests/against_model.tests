@@ -9,6 +9,7 @@ fn any_goal() -> Goal {
     :shortest_worst(each(0, 1, 2, 4)),
     :shortest_total(each(0, 1, 2, 4)),
     :cover_within(each(0, 2, 5, 15)),
+    :most_in_range(budget: each(0, 2, 5, 12), range: each(0, 2, 15)),
   )
 }
 
@@ -38,14 +39,15 @@ fn expect_rules(problem: Problem, goal: Goal) {
   }
 
   hubs = placement.hubs.map(hub => hub.node)
-  expect model.serves_all(goal, hubs)
+  expect model.serves_all(goal, hubs) and model.affords(goal, hubs)
   expect_allowed_hubs(model, goal, placement)
   expect_nearest_trips(model, goal, hubs, placement)
   expect_true_figures(model, goal, hubs, placement)
   expect_true_losses(model, goal, hubs, placement)
   expect_improving_swaps(model, goal, hubs, placement)
-  expect_no_swap_left(model, goal, hubs, placement)
+  if goal is not :most_in_range(_, _) { expect_no_swap_left(model, goal, hubs, placement) }
   expect_no_spare_hub(model, goal, hubs, placement)
+  if goal is :most_in_range(_, _) { expect_no_better_single_site(model, goal, placement) }
 }
 
 // Whether the goal's count is too few to serve everyone, and `needed` is the least that can.
@@ -147,6 +149,15 @@ fn expect_no_spare_hub(model: Model, goal: Goal, hubs: [Int], placement: Placeme
   for site in placement.new_sites() {
     rest = hubs.filter(hub => hub != site)
     if goal is :cover_within(_) { expect not model.serves_all(goal, rest) }
+    if goal is :most_in_range(_, _) { expect model.missed_demand(goal, rest) > placement.objective }
+  }
+}
+
+fn expect_no_better_single_site(model: Model, goal: Goal, placement: Placement) {
+  for hubs in model.layouts(1) {
+    if model.affords(goal, hubs) {
+      expect placement.objective <= model.missed_demand(goal, hubs)
+    }
   }
 }
 
@@ -177,8 +188,13 @@ fn enlarged(problem: Problem) -> Problem {
 }
 
 test "nothing overflows with the largest numbers that are accepted" {
-  goal: Goal =
-    each(:shortest_worst(2), :shortest_total(2), :cover_within(each(1 << 26, Int.max_value())))
+  goal: Goal = each(
+    :shortest_worst(2),
+    :shortest_total(2),
+    :cover_within(each(1 << 26, Int.max_value())),
+    :most_in_range(budget: each(1 << 57, Int.max_value()), range: each(1 << 26, Int.max_value())),
+  )
+
   for seed in 0..100 {
     expect_rules(enlarged(tangle(seed)), goal)
     expect_rules(enlarged(with_prices(tangle(seed), seed)), goal)
@@ -195,6 +211,7 @@ test "placements on generated networks keep every rule" (
   existing: List<Node>,
   prices: [Small; 6]?,
   amount: Small,
+  budget: Small,
 ) {
   problem = Problem {
     demand: demand.map(it => Int(it)),
@@ -204,6 +221,11 @@ test "placements on generated networks keep every rule" (
     prices: prices.map(given => given.map(price => Int(price))),
   }
 
-  goals: List<Goal> = [:shortest_worst(amount), :shortest_total(amount), :cover_within(amount)]
+  goals: List<Goal> = [
+    :shortest_worst(amount),
+    :shortest_total(amount),
+    :cover_within(amount),
+    :most_in_range(budget, amount),
+  ]
   for goal in goals { expect_rules(problem, goal) }
 }

@@ -46,8 +46,10 @@ pub fn Model.usable(self, goal: Goal, hubs: [Int], node: Int) -> List<(Int, Int)
   if goal is :cover_within(range) { ranked.filter(pair => pair.0 <= range) } else { ranked }
 }
 
-// Whether these hubs serve every node that counts, and that any hub could serve.
+// Whether these hubs serve every node that counts, and that any hub could serve. On a budget,
+// nobody has to be served.
 pub fn Model.serves_all(self, goal: Goal, hubs: [Int]) -> Bool {
+  if goal is :most_in_range(_, _) { return true }
   possible = @permitted() + @problem.existing
   @nodes().all(node => {
     counts = goal is :cover_within(_) or @problem.demand[node] > 0
@@ -67,7 +69,14 @@ pub fn Model.worst(self, goal: Goal, hubs: [Int]) -> Int {
 
 // The nodes that have demand and no hub in range.
 pub fn Model.missed(self, goal: Goal, hubs: [Int]) -> List<Int> {
-  @nodes().filter(node => @problem.demand[node] > 0 and @usable(goal, hubs, node).is_empty())
+  @nodes().filter(node => {
+    is_in_range = @ranked(hubs, node).any(((distance, _)) => match goal {
+      :shortest_worst(_) | :shortest_total(_) => true
+      :cover_within(range) | :most_in_range(_, range) => distance <= range
+    })
+
+    @problem.demand[node] > 0 and not is_in_range
+  })
 }
 
 pub fn Model.missed_demand(self, goal: Goal, hubs: [Int]) -> Int {
@@ -79,11 +88,16 @@ pub fn Model.cost(self, hubs: [Int]) -> Int {
   if @problem.prices is some(prices) { added.sum(hub => prices[hub]) } else { added.size }
 }
 
+pub fn Model.affords(self, goal: Goal, hubs: [Int]) -> Bool {
+  if goal is :most_in_range(budget, _) { @cost(hubs) <= budget } else { true }
+}
+
 pub fn Model.objective(self, goal: Goal, hubs: [Int]) -> Int {
   match goal {
     :shortest_worst(_) => @worst(goal, hubs)
     :shortest_total(_) => @total(goal, hubs)
     :cover_within(_) => @cost(hubs)
+    :most_in_range(_, _) => @missed_demand(goal, hubs)
   }
 }
 

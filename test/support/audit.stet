@@ -18,6 +18,7 @@ pub type Audit {
 
 pub fn Audit.new(problem: Problem, goal: Goal) -> Audit {
   var audit = Audit { problem, goal, servable: [] }
+  if goal is :most_in_range(_, _) { return audit }
   best = audit.distances(audit.permitted() + problem.existing)
   audit.servable = audit.nodes().filter(node => {
     best[node] is not none and (goal is :cover_within(_) or problem.demand[node] > 0)
@@ -51,6 +52,10 @@ fn Audit.check_layout(self, hubs: [Int], objective: Int) {
       confirm(objective == @cost(distances), "the objective")
     }
     :cover_within(_) => confirm(objective == @price_of(hubs), "the objective")
+    :most_in_range(budget, _) => {
+      confirm(@price_of(hubs) <= budget, "the budget")
+      confirm(objective == @missed_demand(distances), "the objective")
+    }
   }
 }
 
@@ -187,7 +192,10 @@ fn Audit.cost(self, distances: [Int?]) -> Int {
 }
 
 fn Audit.missed(self, distances: [Int?]) -> List<Int> {
-  @nodes().filter(node => @problem.demand[node] > 0 and distances[node] is none)
+  range = if @goal is :most_in_range(_, target) { target } else { Int.max_value() }
+  @nodes().filter(node => {
+    @problem.demand[node] > 0 and not (distances[node] is some(distance) and distance <= range)
+  })
 }
 
 fn Audit.missed_demand(self, distances: [Int?]) -> Int {
