@@ -4,9 +4,10 @@
 
 import ./forecast { Forecast, Spare }
 import ./layout { Choices, Layout, choices_are_nearest }
-import ./measures { is_score, objective, worst_served }
+import ./measures { cost, is_score, missed_demand, objective, worst_served }
 import ./needs { close_idle, has_none_idle, is_spare }
 import ./probe { Probe }
+import ./stakes { Stakes }
 import ./task { Task }
 import ./usage { users_by_node }
 
@@ -32,7 +33,7 @@ pub fn improve(task: Task, edit layout: Layout) -> List<Swap> {
       :shortest_worst(_) => shorten_worst(task, edit layout, edit probe)
       :shortest_total(_) => shorten_total(task, edit layout, edit probe, resume_at)
       :cover_within(_) => lower_cost(task, edit layout, edit probe, resume_at)
-      :most_in_range(_, _) => none
+      :most_in_range(budget, _) => miss_less(task, edit layout, edit probe, budget, resume_at)
     }
 
     swap = found else return swaps
@@ -181,6 +182,33 @@ fn replace_hubs(task: Task, edit layout: Layout, site: Int, hubs: [Int]) -> Swap
   none
 }
 
+// Opens a site that reaches missed demand, or moves a hub to one, within the budget.
+fn miss_less(
+  task: Task,
+  edit layout: Layout,
+  edit probe: Probe,
+  budget: Int,
+  resume_at: Int,
+) -> Swap? {
+  proved require task.allows(layout), task.serves_all(layout), probe.is_ready(task.demand.size)
+  proved require budget >= 0
+  claim probe.is_ready(task.demand.size)
+  claim is_step(task, old layout, layout, result)
+  claim if result is some(swap) {
+    swap.improves(objective(task, old layout), objective(task, layout))
+  }
+
+  if missed_demand(task, layout) == 0 { return none }
+  stakes = Stakes(task, layout, budget)
+  for site in vacant_sites(task, layout, resume_at) {
+    probe.visit_catchment(task.network, layout, site, task.goal.target())
+    closed = stakes.hubs_to_close(task, layout, site, probe.visits) else continue
+    if try_swap(task, edit layout, site, closed) is some(swap) { return swap }
+  }
+
+  none
+}
+
 // The sites that have no hub, from `first` on and then round again. Starting over after each swap
 // would keep trying the sites that have just failed.
 fn vacant_sites(task: Task, layout: Layout, first: Int) -> List<Int> {
@@ -207,8 +235,8 @@ fn spares_with(
   forecast.spares(task, layout, probe.visits)
 }
 
-// Makes the swap only if everyone is still served, and the objective is strictly smaller. It
-// also closes the hubs that this leaves idle.
+// Makes the swap only if everyone is still served, any budget is kept, and the objective is
+// strictly smaller. It also closes the hubs that this leaves idle.
 fn try_swap(task: Task, edit layout: Layout, opened: Int?, closed: [Int]) -> Swap? {
   proved require task.allows(layout), if opened is some(site) { is_vacant(task, layout, site) }
   proved require closed.size > 0, every hub in closed { is_movable(task, layout, hub) }
@@ -237,6 +265,7 @@ fn try_swap(task: Task, edit layout: Layout, opened: Int?, closed: [Int]) -> Swa
 
   if not task.is_met_by(trial) { return none }
   idle = close_idle(task, edit trial)
+  if task.goal is :most_in_range(budget, _) and cost(task, trial) > budget { return none }
   before = objective(task, layout)
   after = objective(task, trial)
   if after >= before or (opened is some(site) and idle.has(site)) { return none }

@@ -65,3 +65,24 @@ test "of two hubs that back each other up, covering drops the dearer" {
   expect swaps_from(Problem { ..road([1]), prices: [1, 2] }, :cover_within(1), [0, 1])
     == [Swap { opened: none, closed: [1], before: 3, after: 1 }]
 }
+
+test "on a budget, a swap may open a site and close none" {
+  expect swaps_from(road([5]), :most_in_range(budget: 2, range: 4), [0])
+    == [Swap { opened: 1, closed: [], before: 1, after: 0 }]
+}
+
+test "on a budget, a swap closes every hub that it makes spare" {
+  expect swaps_from(star(), :most_in_range(budget: 3, range: 1), [1, 2])
+    == [Swap { opened: 0, closed: [1, 2], before: 1, after: 0 }]
+}
+
+// Three nodes around node 0.
+fn star() -> Problem {
+  Problem { demand: [1, 1, 1, 1], edges: [1, 2, 3].map(to => Edge { from: 0, to, length: 1 }) }
+}
+
+test "on a budget, a piece may lose its last hub, but only to a site that's affordable" {
+  islands = Problem { demand: [1, 2, 3], edges: [], prices: [4, 5, 6] }
+  expect swaps_from(islands, :most_in_range(budget: 5, range: 0), [0])
+    == [Swap { opened: 1, closed: [0], before: 5, after: 4 }]
+}

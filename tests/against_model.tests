@@ -45,7 +45,7 @@ fn expect_rules(problem: Problem, goal: Goal) {
   expect_true_figures(model, goal, hubs, placement)
   expect_true_losses(model, goal, hubs, placement)
   expect_improving_swaps(model, goal, hubs, placement)
-  if goal is not :most_in_range(_, _) { expect_no_swap_left(model, goal, hubs, placement) }
+  expect_no_swap_left(model, goal, hubs, placement)
   expect_no_spare_hub(model, goal, hubs, placement)
   if goal is :most_in_range(_, _) { expect_no_better_single_site(model, goal, placement) }
 }
@@ -126,7 +126,8 @@ fn expect_improving_swaps(model: Model, goal: Goal, last_hubs: [Int], placement:
     expect swap.closed.all(hub => not model.problem.existing.has(hub))
 
     hubs = hubs.filter(hub => swap.opened != hub) + swap.closed
-    expect swap.before == model.objective(goal, hubs) and model.serves_all(goal, hubs)
+    expect swap.before == model.objective(goal, hubs)
+    expect model.serves_all(goal, hubs) and model.affords(goal, hubs)
   }
 }
 
@@ -139,9 +140,15 @@ fn expect_no_swap_left(model: Model, goal: Goal, hubs: [Int], placement: Placeme
       for site in model.permitted() {
         swapped = hubs.filter(hub => hub != first and hub != second and hub != site) + [site]
         is_better = model.objective(goal, swapped) < placement.objective
-        expect not (is_better and model.serves_all(goal, swapped))
+        expect not (is_better and model.serves_all(goal, swapped) and model.affords(goal, swapped))
       }
     }
+  }
+
+  if goal is not :most_in_range(_, _) { return }
+  for site in model.permitted().filter(site => not hubs.has(site)) {
+    is_better = model.objective(goal, hubs + [site]) < placement.objective
+    expect not (is_better and model.affords(goal, hubs + [site]))
   }
 }
 

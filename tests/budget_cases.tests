@@ -46,6 +46,18 @@ test "one dear site beats two bargains, and whole pieces may go without" {
   expect place(problem, :most_in_range(budget: 10, range: 0)).unserved() == [0, 1]
 }
 
+test "the site that looked best gives way to two that reach everyone" {
+  problem = Problem {
+    ..road([1, 1, 1, 1, 1, 1]),
+    demand: [4, 0, 5, 0, 5, 0, 4],
+    sites: :only([1, 3, 5]),
+  }
+
+  budget = each(2, 3)
+  expect plan(problem, budget, range: 1) == ([1, 5], 2, 0, [])
+  expect place(problem, :most_in_range(budget, range: 1)).trips[3] == Trip { hub: 1, distance: 2 }
+}
+
 test "the largest price and budget are accepted" {
   expect plan(villages([0, 0, 0, limit, 0]), budget: limit, range: 3) == ([1, 3], limit, 0, [])
 }
