@@ -1,11 +1,13 @@
-// Times one goal on a square grid of streets with random lengths and demand.
+// Times one goal on a square grid of streets with random lengths and demand. With `priced`, a site
+// costs from 1 to 199, and otherwise 1.
 //
-//     bench SIDE worst|total|cover AMOUNT
+//     bench [priced] SIDE worst|total|cover AMOUNT
+//     bench [priced] SIDE budget BUDGET RANGE
 
 import hubs { Edge, Goal, Problem }
 import random
 
-fn town(side: Int) -> Problem {
+fn town(side: Int, is_priced: Bool) -> Problem {
   var rng = random.new(1), edges = List<Edge>()
   size = side * side
   for node in 0..size {
@@ -18,29 +20,33 @@ fn town(side: Int) -> Problem {
     }
   }
 
-  Problem { demand: List.filled_by(size, _ => rng.below(100)), edges }
+  demand = List.filled_by(size, _ => rng.below(100))
+  prices = if is_priced { List.filled_by(size, _ => 1 + rng.below(199)) } else { none }
+  Problem { demand, edges, prices }
 }
 
-fn read_arguments() -> (Size, Goal)? {
-  [side, name, number] = Env.args() else return none
-  amount = try number.to_int()
-  goal: Goal = match name {
-    "worst" => :shortest_worst(amount)
-    "total" => :shortest_total(amount)
-    "cover" => :cover_within(amount)
+fn read_arguments() -> (Problem, Goal)? {
+  args = Env.args()
+  is_priced = args is ["priced", ..]
+  words = args[Int(is_priced)..]
+  side = try words.first()
+  goal: Goal = match words[1..] {
+    ["worst", count] => :shortest_worst(try count.to_int())
+    ["total", count] => :shortest_total(try count.to_int())
+    ["cover", range] => :cover_within(try range.to_int())
+    ["budget", budget, range] => :most_in_range(try budget.to_int(), try range.to_int())
     else => return none
   }
 
-  (try Size.of(try side.to_int()), goal)
+  (town(try Size.of(try side.to_int()), is_priced), goal)
 }
 
 fn main() -> u8 {
-  (side, goal) = read_arguments() else {
-    Log.line("usage: bench SIDE worst|total|cover AMOUNT")
+  (problem, goal) = read_arguments() else {
+    Log.line("usage: bench [priced] SIDE (worst|total|cover AMOUNT | budget BUDGET RANGE)")
     return 2
   }
 
-  problem = town(side)
   start = Clock.monotonic()
   placement = hubs.place(problem, goal)
   elapsed = Clock.monotonic() - start
@@ -51,5 +57,6 @@ fn main() -> u8 {
     "  {placement.swaps.size} swaps took the objective from {seeded} to {placement.objective}"
   )
   Console.print("  worst trip {placement.worst?.distance else 0}, total {placement.total_trip}")
+  Console.print("  cost {placement.cost}, {placement.missed.size} nodes missed")
   0
 }
