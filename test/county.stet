@@ -5,6 +5,7 @@ import random
 import ./support/audit { Audit, Mismatch }
 
 const side = 100
+const price_step = 20_000_000_000_000
 
 // A grid that two rivers cut into four pieces. The largest has the existing hubs, and the smallest
 // has no sites. Some streets have no length or a twin, and a third of the nodes have no demand.
@@ -30,6 +31,12 @@ fn county() -> Problem {
   Problem { demand, edges, sites: :only(sites), existing: [1010, 5050, 1010] }
 }
 
+// A tenth of the nodes are free, and the prices add up to about nine tenths of their limit.
+fn with_prices(problem: Problem) -> Problem {
+  var rng = random.new(2)
+  Problem { ..problem, prices: List.filled_by(side * side, _ => rng.below(10) * price_step) }
+}
+
 fn check(problem: Problem, goal: Goal) {
   placement = hubs.place(problem, goal)
   if placement.swaps.is_empty() {
@@ -48,9 +55,17 @@ fn hubs_needed(problem: Problem, goal: Goal) -> Int? {
 
 fn main() -> u8 {
   problem = county()
-  goals: List<Goal> = [:shortest_worst(20), :shortest_total(20), :cover_within(90_000)]
-  for goal in goals {
-    check(problem, goal) catch Mismatch(mismatch) {
+  calls: List<(Problem, Goal)> = [
+    (problem, :shortest_worst(20)),
+    (problem, :shortest_total(20)),
+    (problem, :cover_within(90_000)),
+    (problem, :most_in_range(budget: 20, range: 90_000)),
+    (with_prices(problem), :cover_within(90_000)),
+    (with_prices(problem), :most_in_range(budget: 40 * price_step, range: 90_000)),
+  ]
+
+  for (given, goal) in calls {
+    check(given, goal) catch Mismatch(mismatch) {
       Log.line("{goal}: something is wrong with {mismatch.what}")
       return 1
     }

@@ -28,7 +28,12 @@ fn is_everyone_at_nearest(placement: Placement) -> Bool {
 }
 
 fn main() -> u8 {
-  goals: List<Goal> = [:shortest_worst(20), :shortest_total(20), :cover_within(8)]
+  goals: List<Goal> = [
+    :shortest_worst(20),
+    :shortest_total(20),
+    :cover_within(8),
+    :most_in_range(budget: 20, range: 14),
+  ]
   for goal in goals {
     placement = hubs.place(grid(), goal)
     if placement.trips.size != side * side or not is_everyone_at_nearest(placement) {

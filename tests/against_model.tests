@@ -2,7 +2,7 @@
 
 import hubs { Edge, Goal, Loss, Placement, Problem, Trip, place }
 import ./plain { Model }
-import ./samples { tangle, with_prices }
+import ./samples { lane, tangle, with_prices }
 
 fn any_goal() -> Goal {
   each(
@@ -21,6 +21,15 @@ test "placements on tangled networks keep every rule" {
 test "placements with prices keep every rule" {
   goal = any_goal()
   for seed in 0..150 { expect_rules(with_prices(tangle(seed), seed), goal) }
+}
+
+// A tangle is so small that its first layout is usually the last, and these take more swaps.
+test "prices and budgets keep every rule along a lane" {
+  goal: Goal =
+    each(:cover_within(each(6, 12)), :most_in_range(budget: each(4, 15), range: each(6, 12)))
+  for seed in 0..20 {
+    expect_rules(with_prices(lane(seed, 30, gaps: 5), seed), goal)
+  }
 }
 
 test "the shortest worst and total ignore prices when choosing" {

@@ -35,7 +35,8 @@ test "a network in very many pieces is refused quickly" {
 }
 
 test "no goal is slowed by the hubs that exist" {
-  goal: Goal = each(:shortest_worst(3), :shortest_total(3), :cover_within(45))
+  goal: Goal =
+    each(:shortest_worst(3), :shortest_total(3), :cover_within(45), :most_in_range(3, 10))
   var rng = random.new(1)
   existing = List.filled_by(many / 2, _ => rng.below(many))
   placement = place(Problem { ..lane(1, many, gaps: 0), existing }, goal)

@@ -49,7 +49,7 @@ fn Audit.check_layout(self, hubs: [Int], objective: Int) {
   match @goal {
     :shortest_worst(count) | :shortest_total(count) => {
       confirm(added.size <= count, "the number of hubs")
-      confirm(objective == @cost(distances), "the objective")
+      confirm(objective == @score(distances), "the objective")
     }
     :cover_within(_) => confirm(objective == @price_of(hubs), "the objective")
     :most_in_range(budget, _) => {
@@ -107,6 +107,9 @@ fn Audit.check_losses(self, hubs: [Int], placement: Placement) {
     }
 
     confirm(hub.loss == loss, "the cost of losing hub {hub.node}")
+    if @goal is :most_in_range(_, _) and not @problem.existing.has(hub.node) {
+      confirm(extra_missed > 0, "the need for hub {hub.node}")
+    }
   }
 }
 
@@ -128,23 +131,41 @@ fn Audit.check_swaps(self, last_hubs: [Int], placement: Placement) {
 pub fn Audit.check_no_swap_is_left(self, placement: Placement) {
   hubs = placement.hubs.map(hub => hub.node)
   added = @new_hubs(hubs)
-  sites = @permitted().map(site => @distances([site]))
+  sites = @permitted().map(node => Site { price: @price_of([node]), distances: @distances([node]) })
   for at, first in added {
     if @goal is :cover_within(_) {
       confirm(not @left_out(@without(hubs, [first])).is_empty(), "the need for hub {first}")
-      for second in added[at + 1..] {
-        left = @left_out(@without(hubs, [first, second]))
-        is_spare = sites.any(site => left.all(node => site[node] is not none))
-        confirm(not is_spare, "the need for both of the hubs {first} and {second}")
-      }
+      @check_no_site_replaces(hubs, [first], sites)
+      for second in added[at + 1..] { @check_no_site_replaces(hubs, [first, second], sites) }
     } else {
-      rest = @without(hubs, [first])
-      for site in sites {
-        swapped = List.filled_by(rest.size, node => shorter(rest[node], site[node]))
-        is_better = @cost(swapped) < placement.objective and @left_out(swapped).is_empty()
-        confirm(not is_better, "the site of hub {first}")
-      }
+      @check_no_site_helps(hubs.filter(hub => hub != first), sites, placement.objective)
     }
+  }
+
+  if @goal is :most_in_range(_, _) {
+    @check_no_site_helps(hubs, sites, placement.objective)
+    @check_no_site_helps(@problem.existing, sites, placement.objective)
+  }
+}
+
+data Site { price: Int, distances: List<Int?> }
+
+fn Audit.check_no_site_replaces(self, hubs: [Int], closed: [Int], sites: [Site]) {
+  left = @left_out(@without(hubs, closed))
+  saving = @price_of(closed)
+  is_spare =
+    sites.any(site => site.price < saving and left.all(node => site.distances[node] is not none))
+  confirm(not is_spare, "the need for the hubs {closed}")
+}
+
+// No site that may join these hubs would beat the objective.
+fn Audit.check_no_site_helps(self, hubs: [Int], sites: [Site], objective: Int) {
+  rest = @distances(hubs)
+  for site in sites {
+    if @goal is :most_in_range(budget, _) and @price_of(hubs) + site.price > budget { continue }
+    swapped = List.filled_by(rest.size, node => shorter(rest[node], site.distances[node]))
+    is_better = @score(swapped) < objective and @left_out(swapped).is_empty()
+    confirm(not is_better, "the sites of the hubs {hubs}")
   }
 }
 
@@ -187,7 +208,8 @@ fn Audit.left_out(self, distances: [Int?]) -> List<Int> {
   @servable.filter(node => distances[node] is none)
 }
 
-fn Audit.cost(self, distances: [Int?]) -> Int {
+fn Audit.score(self, distances: [Int?]) -> Int {
+  if @goal is :most_in_range(_, _) { return @missed_demand(distances) }
   if @goal is :shortest_worst(_) { @longest(distances) } else { @total(distances) }
 }
 
