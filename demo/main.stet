@@ -1,18 +1,18 @@
-// Plans first-aid posts for a valley, in each of the three ways. There's a post at the harbor
+// Plans first-aid posts for a valley, in each of the four ways. There's a post at the harbor
 // already, and nothing can be built at the pass or on the island.
 
 import hubs { Edge, Hub, Placement, Problem }
 
-table Place | people: Int | can_build: Bool {
-  harbor    | 900         | true
-  market    | 1200        | true
-  mill      | 300         | true
-  bridge    | 150         | true
-  abbey     | 700         | true
-  pass      | 0           | false
-  quarry    | 80          | true
-  lodge     | 40          | true
-  island    | 25          | false
+table Place | people: Int | can_build: Bool | price: Int {
+  harbor    | 900         | true            | 60
+  market    | 1200        | true            | 90
+  mill      | 300         | true            | 30
+  bridge    | 150         | true            | 70
+  abbey     | 700         | true            | 20
+  pass      | 0           | false           | 0
+  quarry    | 80          | true            | 25
+  lodge     | 40          | true            | 15
+  island    | 25          | false           | 0
 }
 
 fn road(from: Place, to: Place, minutes: Int) -> Edge {
@@ -35,6 +35,7 @@ fn valley() -> Problem {
     ],
     sites: :only(Place.all.filter(place => place.can_build).map(place => Int(place))),
     existing: [Int(Place.harbor)],
+    prices: Place.all.map(place => place.price),
   }
 }
 
@@ -49,15 +50,21 @@ fn print_hub(hub: Hub) {
   } else {
     Console.print("    without it, nothing reaches {names(hub.loss.stranded)}")
   }
+
+  if hub.loss.extra_missed > 0 {
+    Console.print("    {hub.loss.extra_missed} people have no other post in range")
+  }
 }
 
 fn print_plan(title: Str, placement: Placement) {
   Console.print("{title}: build at {names(placement.new_sites())}")
+  Console.print("  cost: {placement.cost}")
   for hub in placement.hubs { print_hub(hub) }
   if placement.worst is some(worst) {
     Console.print("  worst off: {name(worst.node)}, at {worst.distance} minutes")
   }
 
+  if not placement.missed.is_empty() { Console.print("  missed: {names(placement.missed)}") }
   unserved = placement.unserved()
   if not unserved.is_empty() { Console.print("  out of reach: {names(unserved)}") }
 }
@@ -65,5 +72,9 @@ fn print_plan(title: Str, placement: Placement) {
 fn main() {
   print_plan("Shortest total", hubs.place(valley(), :shortest_total(2)))
   print_plan("Shortest worst trip", hubs.place(valley(), :shortest_worst(2)))
+  print_plan(
+    "Most within 8 minutes, for 60",
+    hubs.place(valley(), :most_in_range(budget: 60, range: 8)),
+  )
   print_plan("Within 15 minutes", hubs.place(valley(), :cover_within(15)))
 }
