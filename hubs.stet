@@ -66,6 +66,7 @@ pub fn place(problem: Problem, goal: Goal) -> Placement fails Refusal {
   accepted = swaps.improve(task, edit layout)
   placement = report.describe(task, layout, accepted)
   proof rules.hubs_are_allowed(problem, goal, task, layout, placement)
+  proof rules.hubs_are_needed(task, layout, placement)
   proof rules.trips_are_nearest(problem, goal, task, layout, placement)
   proof rules.swaps_are_true(problem, goal, task, layout, placement)
   placement

@@ -2,6 +2,7 @@
 // search from a site prices its swap with every hub at once.
 
 import ./layout { Layout, Trip, choices_are_nearest }
+import ./needs { is_needed, is_spare }
 import ./probe { Visit, are_visits_in }
 import ./problem { max_travel }
 import ./task { Task, under_ceiling, within, within_limit }
@@ -34,11 +35,21 @@ pub fn Forecast.new(task: Task, layout: Layout, range: Int) -> Forecast {
   proved require task.allows(layout), task.serves_all(layout)
   claim result.is_about(layout)
 
+  claim every spare in result.unneeded { layout.hubs.has(spare.hub) }
+
+  spec is_covering = task.goal == :cover_within(range)
+  claim if is_covering {
+    every hub: Int {
+      is_spare(task, layout, hub) == any spare in result.unneeded { spare.hub == hub }
+    }
+  }
+
   proof choices_are_nearest(layout, task.network)
   var closings = layout.hubs.map(hub => Closing { hub }), too_far = 0
   var positions = List<Int?>.filled(task.demand.size, none)
   for at, closing in closings {
     invariant every done in 0..at { has_position(positions, closings.size, closings[done].hub) }
+    invariant every done in 0..at { positions[closings[done].hub] == done }
 
     positions[closing.hub] = at
   }
@@ -50,6 +61,15 @@ pub fn Forecast.new(task: Task, layout: Layout, range: Int) -> Forecast {
     }
 
     invariant every closing in closings { layout.hubs.has(closing.hub) }
+    invariant closings.size == layout.hubs.size and every at, closing in closings {
+      closing.hub == layout.hubs.keys()[at] and closing.stranded >= 0
+    }
+
+    invariant if is_covering {
+      every closing in closings {
+        (closing.stranded > 0) == is_needed(task, layout, node, closing.hub)
+      }
+    }
 
     proof within_limit(task, range_list(0, node + 1))
     if not task.must_serve(node) { continue }
@@ -68,6 +88,18 @@ pub fn Forecast.new(task: Task, layout: Layout, range: Int) -> Forecast {
   proof within_limit(task, range_list(0, task.demand.size))
   free = List.filled_by(closings.size, at => at).filter(at => closings[at].is_possible(task))
   unneeded = free.map(at => Spare { hub: closings[at].hub, change: closings[at].detour })
+  prove every at in 0..closings.size {
+    if closings[at].is_possible(task) {
+      any spare in unneeded { spare.hub == closings[at].hub }
+    }
+  } by {
+    prove free.has(at)
+  }
+
+  prove every hub in layout.hubs {
+    any closing in closings { closing.hub == hub }
+  }
+
   cheapest = free.min_by(at => closings[at].detour)
   Forecast { range, too_far, closings, positions, unneeded, cheapest }
 }

@@ -3,7 +3,9 @@
 import ./layout { Layout, Trip, choices_are_nearest }
 import ./probe { Visit, are_visits_in }
 import ./problem { Goal, max_cost, max_travel }
-import ./task { Task, demand_at, reaches, under_ceiling, within_limit }
+import ./task {
+  Task, cost_is_bounded, demand_at, prices_add_up, reaches, under_ceiling, within_limit,
+}
 
 // The number that the goal makes small.
 pub fn objective(task: Task, layout: Layout) -> Int {
@@ -23,7 +25,19 @@ pub fn cost(task: Task, layout: Layout) -> Int {
   proved require layout.is_settled(task.network)
   claim result == task.cost_of(layout.hubs) and 0 <= result <= max_cost
 
-  layout.hubs.keys().sum(hub => task.prices[hub])
+  proof choices_are_nearest(layout, task.network)
+  proof prices_add_up(task, layout.hubs.keys())
+  proof cost_is_bounded(task, layout.hubs)
+  hubs = layout.hubs.keys()
+  var total = 0
+  for at, hub in hubs {
+    invariant total == hubs[..at].sum(done => task.price_at(done))
+
+    prove hubs[..at + 1].sum(done => task.price_at(done)) <= hubs.sum(done => task.price_at(done))
+    total += task.prices[hub]
+  }
+
+  total
 }
 
 // The nodes that have demand and no hub in range, in order.
@@ -31,8 +45,12 @@ pub fn missed_nodes(task: Task, layout: Layout) -> List<Int> {
   proved require layout.is_settled(task.network)
   claim result == missed_by(task.goal, task.demand, task.trips(layout))
 
+  proof choices_are_nearest(layout, task.network)
   var nodes = List<Int>()
   for node, demand in task.demand {
+    invariant nodes == range_list(0, node)
+      .filter(done => is_missed(task.goal, task.demand, task.trips(layout), done))
+
     if demand > 0 and not task.is_in_range(layout.choices[node].nearest) { nodes.push(node) }
   }
 

@@ -1,7 +1,7 @@
 // Which new hubs are needed. One that isn't is spare: whoever it has in range has another hub too.
 
 import ./layout { Layout, choices_are_nearest }
-import ./task { Task, reaches }
+import ./task { Task, fewer_cost_no_more, reaches }
 
 // The new hubs that could each close and leave nobody out of range.
 fn spare_hubs(task: Task, layout: Layout) -> List<Int> {
@@ -12,7 +12,7 @@ fn spare_hubs(task: Task, layout: Layout) -> List<Int> {
   var is_relied_on = List.filled(task.demand.size, false)
   for node in 0..task.demand.size {
     invariant every hub in 0..is_relied_on.size {
-      is_relied_on[hub] == any done in 0..node { relies_on(task, layout, done, hub) }
+      is_relied_on[hub] == is_needed(task, layout, node, hub)
     }
 
     if only_hub(task, layout, node) is some(hub) { is_relied_on[hub] = true }
@@ -47,17 +47,31 @@ pub fn close_idle(task: Task, edit layout: Layout) -> List<Int> {
   }
 
   claim layout.hubs.size <= old layout.hubs.size
+  claim task.cost_of(layout.hubs) <= task.cost_of((old layout).hubs)
 
+  proof choices_are_nearest(layout, task.network)
   var closed = List<Int>()
   if not layout.hubs.any(hub => may_idle(task, hub)) { return closed }
   loop {
     invariant task.allows(layout) and task.serves_all(layout)
+    invariant every hub in closed { (old layout).hubs.has(hub) }
+    invariant every hub: Int {
+      layout.hubs.has(hub) == ((old layout).hubs.has(hub) and not closed.has(hub))
+    }
+
+    invariant layout.hubs.size <= old layout.hubs.size
+    invariant task.cost_of(layout.hubs) <= task.cost_of((old layout).hubs)
     decreases layout.hubs.size
+
+    proof choices_are_nearest(layout, task.network)
 
     // Two spare hubs may back each other up, so the dearer goes, and the rest are found again.
     idle = spare_hubs(task, layout).filter(hub => may_idle(task, hub))
     hub = idle.max_by(spare => task.prices[spare]) else return closed
+    spec before = layout
     layout.close(task.network, hub)
+    proof spare_can_close(task, before, layout, hub)
+    proof fewer_cost_no_more(task, layout.hubs, before.hubs)
     closed.push(hub)
   }
 }
@@ -90,7 +104,18 @@ pub spec fn relies_on(task: Task, layout: Layout, node: Int, hub: Int) -> Bool {
 pub spec fn is_spare(task: Task, layout: Layout, hub: Int) -> Bool {
   layout.hubs.has(hub)
     and not task.existing.has(hub)
-    and not any node in 0..task.demand.size { relies_on(task, layout, node, hub) }
+    and not is_needed(task, layout, task.demand.size, hub)
+}
+
+// One of the first `count` nodes relies on the hub.
+pub spec fn is_needed(task: Task, layout: Layout, count: Int, hub: Int) -> Bool {
+  any node in 0..count { relies_on(task, layout, node, hub) }
+}
+
+// The shortest worst and total keep their counts, so they may have a spare hub.
+pub spec fn has_none_spare(task: Task, layout: Layout) -> Bool {
+  task.goal is :shortest_worst(_) | :shortest_total(_)
+    or every hub in layout.hubs { not is_spare(task, layout, hub) }
 }
 
 pub spec fn has_none_idle(task: Task, layout: Layout) -> Bool {
@@ -103,4 +128,18 @@ pub spec fn has_none_idle(task: Task, layout: Layout) -> Bool {
       }
     }
   }
+}
+
+pub proof fn spare_can_close(task: Task, before: Layout, after: Layout, hub: Int) {
+  require task.allows(before), task.serves_all(before), after.is_settled(task.network)
+  require is_spare(task, before, hub), task.goal is :cover_within(_) | :most_in_range(_, _)
+  require every node: Int {
+    after.hubs.has(node) == (node != hub and before.hubs.has(node))
+  }
+
+  claim task.serves_all(after)
+
+  choices_are_nearest(before, task.network)
+  choices_are_nearest(after, task.network)
+  prove every node in 0..task.demand.size { not relies_on(task, before, node, hub) }
 }

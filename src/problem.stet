@@ -139,9 +139,15 @@ pub spec fn Problem.is_valid(self, goal: Goal) -> Bool {
     })
     and not goal.is_negative()
     and @is_small_enough()
-    and if @prices is some(prices) {
-      prices.size == size and prices.sum() <= max_cost and every price in prices { price >= 0 }
-    }
+    and @has_valid_prices()
+}
+
+pub spec fn Problem.has_valid_prices(self) -> Bool {
+  if @prices is some(prices) {
+    prices.size == @demand.size
+      and prices.sum() <= max_cost
+      and every price in prices { price >= 0 }
+  }
 }
 
 // What the refusal says is true of this problem, and is a reason for it not to be valid.

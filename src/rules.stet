@@ -3,14 +3,15 @@
 part proofs/rules
 
 import ./layout { Layout, Trip, choices_are_nearest }
-import ./measures { is_objective, is_worst, missed_by, travel }
+import ./measures { demand_of, is_objective, is_worst, missed_by, travel }
+import ./needs { has_none_spare, relies_on }
 import ./routes { empty_route, has_route, is_connected, route_connects, same_piece, way_back }
 import ./seeding { are_apart, has_customer, is_sparse, takes }
 import ./problem { Goal, Problem }
 import ./report { Placement, are_in_order, describes }
-import ./swaps { History, Swap, has_history, is_history }
-import ./task { Task }
-import ./usage { trip_without }
+import ./swaps { History, Swap, has_history, is_history, is_sound }
+import ./task { Task, demand_at }
+import ./usage { reliant_on, trip_without, users_of }
 
 pub spec fn keeps_existing_hubs(problem: Problem, placement: Placement) -> Bool {
   every node in problem.existing { placement.has_hub(node) }
@@ -141,7 +142,7 @@ spec fn is_replay(problem: Problem, goal: Goal, placement: Placement, stages: [S
     })
     and (every stage in stages { stage.keeps_rules(problem, goal) })
     and every at, swap in placement.swaps {
-      swap.turns(stages[at].hubs, stages[at + 1].hubs)
+      swap.turns(goal, stages[at].hubs, stages[at + 1].hubs)
         and stages[at].has_objective(problem, goal, swap.before)
         and stages[at + 1].has_objective(problem, goal, swap.after)
     }

@@ -1,11 +1,11 @@
 // Chooses a first layout that a budget can pay for.
 
-import ./layout { Layout }
+import ./layout { Layout, choices_are_nearest }
 import ./measures { cost, missed_among, missed_demand }
 import ./needs { close_idle, has_none_idle }
 import ./probe { Probe }
 import ./seeding { Bid, is_better }
-import ./task { Task }
+import ./task { Task, opening_adds_its_price }
 
 // Buys the most missed demand for the price, again and again. Cheap sites can use up the money for
 // a dear one that's worth more than all of them, so it also tries starting with the biggest gain.
@@ -14,6 +14,7 @@ pub fn greedy_spend(task: Task, budget: Int) -> Layout {
   claim task.allows(result) and task.cost_of(result.hubs) <= budget and has_none_idle(task, result)
 
   start = Layout(task.network, task.existing.keys())
+  prove task.cost_of(start.hubs) == 0
   var probe = Probe(task.demand.size)
   bids = first_bids(task, start, budget, edit probe)
   biggest = bids.max_by(bid => (bid.gain, -bid.price)) else return start
@@ -21,6 +22,7 @@ pub fn greedy_spend(task: Task, budget: Int) -> Layout {
   var thrifty = copy start, bold = copy start
   spend(task, edit thrifty, bids, budget, edit probe)
   bold.open(task.network, biggest.site)
+  proof opening_adds_its_price(task, start.hubs, bold.hubs, biggest.site)
   spend(task, edit bold, bids, budget, edit probe)
   if standing(task, bold) < standing(task, thrifty) { bold } else { thrifty }
 }
@@ -70,7 +72,9 @@ fn spend(task: Task, edit layout: Layout, bids: [Bid], budget: Int, edit probe: 
     if bid.price > left { continue }
     gain = gain_at(task, layout, bid.site, edit probe)
     if gain >= bid.gain {
+      spec before = layout.hubs
       layout.open(task.network, bid.site)
+      proof opening_adds_its_price(task, before, layout.hubs, bid.site)
       left -= bid.price
       missed -= gain
     } else if gain > 0 {
@@ -87,6 +91,7 @@ fn gain_at(task: Task, layout: Layout, site: Int, edit probe: Probe) -> Int {
   proved require probe.is_ready(task.demand.size)
   claim probe.is_ready(task.demand.size)
 
+  proof choices_are_nearest(layout, task.network)
   probe.visit_users(task.network, layout, site, task.goal.target())
   missed_among(task, layout, probe.visits)
 }

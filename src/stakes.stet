@@ -24,8 +24,11 @@ pub fn Stakes.new(task: Task, layout: Layout, budget: Int) -> Stakes {
   proof choices_are_nearest(layout, task.network)
   var demand = List.filled(task.demand.size, 0)
   for node, amount in task.demand {
+    invariant demand.size == task.demand.size
     invariant every stake in demand { 0 <= stake <= task.demand[..node].sum() }
 
+    prove task.demand[..node + 1].sum() <= task.demand.sum()
+    prove layout.choices[node].are_nearest(task.network.edges, layout.hubs, node)
     if only_hub(task, layout, node) is some(hub) { demand[hub] += amount }
   }
 

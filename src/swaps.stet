@@ -5,10 +5,11 @@
 import ./forecast { Forecast, Spare }
 import ./layout { Choices, Layout, choices_are_nearest }
 import ./measures { cost, is_score, missed_demand, objective, worst_served }
-import ./needs { close_idle, has_none_idle, is_spare }
+import ./needs { close_idle, has_none_idle, has_none_spare, is_spare, spare_can_close }
 import ./probe { Probe }
+import ./problem { Goal, max_cost }
 import ./stakes { Stakes }
-import ./task { Task }
+import ./task { Task, opening_adds_its_price }
 import ./usage { users_by_node }
 
 // `before` and `after` are values of the objective.
@@ -16,8 +17,9 @@ pub data Swap { opened: Int?, closed: List<Int>, before: Int, after: Int }
 
 // Returns the swaps that it made, in order.
 pub fn improve(task: Task, edit layout: Layout) -> List<Swap> {
-  proved require task.allows(layout), task.serves_all(layout)
-  claim task.allows(layout) and task.serves_all(layout) and layout.hubs.size <= old layout.hubs.size
+  proved require is_sound(task, layout)
+  claim is_sound(task, layout) and has_none_spare(task, layout)
+  claim task.goal is :most_in_range(_, _) or layout.hubs.size <= old layout.hubs.size
   claim descend_to(result, objective(task, layout))
   claim has_history(task, result, layout)
 
@@ -25,8 +27,9 @@ pub fn improve(task: Task, edit layout: Layout) -> List<Swap> {
   spec var layouts: [Layout] = [layout]
   loop {
     // The layout keeps the rules after every swap, and not just after the last.
-    invariant task.allows(layout) and task.serves_all(layout)
+    invariant is_sound(task, layout)
     invariant is_history(task, swaps, layouts, layout)
+    invariant descend_to(swaps, objective(task, layout))
     decreases objective(task, layout)
 
     found = match task.goal {
@@ -135,13 +138,18 @@ fn cheapest(spares: [Spare]) -> Spare? { spares.min_by(spare => spare.change) }
 
 // Closes a hub that isn't needed, or else replaces one or two hubs with a site that costs less.
 fn lower_cost(task: Task, edit layout: Layout, edit probe: Probe, resume_at: Int) -> Swap? {
-  proved require task.allows(layout), task.serves_all(layout), probe.is_ready(task.demand.size)
+  proved require task.goal is :cover_within(_),
+    is_sound(task, layout),
+    probe.is_ready(task.demand.size)
   claim probe.is_ready(task.demand.size)
   claim is_step(task, old layout, layout, result)
   claim if result is some(swap) {
     swap.improves(objective(task, old layout), objective(task, layout))
+  } else {
+    has_none_spare(task, layout)
   }
 
+  proof choices_are_nearest(layout, task.network)
   forecast = Forecast(task, layout, task.goal.range())
   if forecast.unneeded.min_by(spare => (-task.prices[spare.hub], spare.change)) is some(spare) {
     return try_swap(task, edit layout, none, [spare.hub])
@@ -166,6 +174,9 @@ fn replace_hubs(task: Task, edit layout: Layout, site: Int, hubs: [Int]) -> Swap
     swap.improves(objective(task, old layout), objective(task, layout))
   }
 
+  proof choices_are_nearest(layout, task.network)
+  prove every hub in hubs { 0 <= hub < task.prices.size }
+  prove every price in task.prices { price <= max_cost }
   dearest = try hubs.max_by(hub => task.prices[hub])
   if task.prices[dearest] > task.prices[site] {
     return try_swap(task, edit layout, site, [dearest])
@@ -173,7 +184,11 @@ fn replace_hubs(task: Task, edit layout: Layout, site: Int, hubs: [Int]) -> Swap
 
   // Two hubs that could each close may not both be able to, if they back each other up.
   for at, first in hubs {
+    invariant identical(layout, old layout)
+
     for second in hubs[at + 1..] {
+      invariant identical(layout, old layout)
+
       if task.prices[first] + task.prices[second] <= task.prices[site] { continue }
       if try_swap(task, edit layout, site, [first, second]) is some(swap) { return swap }
     }
@@ -191,7 +206,7 @@ fn miss_less(
   resume_at: Int,
 ) -> Swap? {
   proved require task.allows(layout), task.serves_all(layout), probe.is_ready(task.demand.size)
-  proved require budget >= 0
+  proved require task.goal is :most_in_range(_, _), budget >= 0
   claim probe.is_ready(task.demand.size)
   claim is_step(task, old layout, layout, result)
   claim if result is some(swap) {
@@ -239,11 +254,20 @@ fn spares_with(
 // strictly smaller. It also closes the hubs that this leaves idle.
 fn try_swap(task: Task, edit layout: Layout, opened: Int?, closed: [Int]) -> Swap? {
   proved require task.allows(layout), if opened is some(site) { is_vacant(task, layout, site) }
-  proved require closed.size > 0, every hub in closed { is_movable(task, layout, hub) }
+  proved require closed.size > 0 or task.goal is :most_in_range(_, _)
+  proved require every hub in closed { is_movable(task, layout, hub) }
   claim is_step(task, old layout, layout, result)
   claim if result is some(swap) {
     swap.improves(objective(task, old layout), objective(task, layout))
   }
+
+  // Covering can always drop a spare hub, so the search never stops while it has one.
+  spec is_drop = task.goal is :cover_within(_)
+    and is_sound(task, old layout)
+    and opened is none
+    and closed.size == 1
+    and is_spare(task, old layout, closed[0])
+  claim if is_drop { result is not none }
 
   var trial = copy layout
   if opened is some(site) { trial.open(task.network, site) }
@@ -255,12 +279,21 @@ fn try_swap(task: Task, edit layout: Layout, opened: Int?, closed: [Int]) -> Swa
     }
 
     invariant if at == 0 {
-      trial.hubs.has(closed[0]) and trial.hubs.size <= layout.hubs.size + 1
+      trial.hubs.size <= layout.hubs.size + 1
     } else {
       trial.hubs.size <= layout.hubs.size
     }
 
     trial.close(task.network, hub)
+  }
+
+  proof choices_are_nearest(layout, task.network)
+  proof choices_are_nearest(trial, task.network)
+  prove if is_drop {
+    task.serves_all(trial) and task.cost_of(trial.hubs) < task.cost_of(layout.hubs)
+  } by {
+    spare_can_close(task, layout, trial, closed[0])
+    opening_adds_its_price(task, trial.hubs, layout.hubs, closed[0])
   }
 
   if not task.is_met_by(trial) { return none }
@@ -281,27 +314,36 @@ spec fn is_movable(task: Task, layout: Layout, hub: Int) -> Bool {
   layout.hubs.has(hub) and not task.existing.has(hub)
 }
 
+// What holds of the first layout, and after every swap.
+pub spec fn is_sound(task: Task, layout: Layout) -> Bool {
+  task.allows(layout)
+    and task.serves_all(layout)
+    and task.goal.affords(task.cost_of(layout.hubs))
+    and has_none_idle(task, layout)
+}
+
 // Either nothing changed, or the swap led to a layout that keeps the rules.
 spec fn is_step(task: Task, before: Layout, after: Layout, swap: Swap?) -> Bool {
   made = swap else return identical(after, before)
-  task.allows(after) and task.serves_all(after) and leads(made, task, before, after)
+  is_sound(task, after) and leads(made, task, before, after)
 }
 
 // The swap says just what changed between two layouts, and gives their objectives.
 pub spec fn leads(swap: Swap, task: Task, before: Layout, after: Layout) -> Bool {
-  swap.turns(before.hubs, after.hubs)
+  swap.turns(task.goal, before.hubs, after.hubs)
     and is_score(task, before, swap.before)
     and is_score(task, after, swap.after)
 }
 
-// It opens a hub that was closed, closes hubs that were open, and leaves the rest alone.
-pub spec fn Swap.turns(self, before: Set<Int>, after: Set<Int>) -> Bool {
+// It opens a hub that was closed, closes hubs that were open, and leaves the rest alone. Only on a
+// budget can that leave more hubs.
+pub spec fn Swap.turns(self, goal: Goal, before: Set<Int>, after: Set<Int>) -> Bool {
   (if @opened is some(site) { not before.has(site) })
     and (every hub in @closed { before.has(hub) })
     and (every node: Int {
       after.has(node) == (@opened == node or (before.has(node) and not @closed.has(node)))
     })
-    and after.size <= before.size
+    and (goal is :most_in_range(_, _) or after.size <= before.size)
 }
 
 pub spec data History { layouts: List<Layout> }
@@ -314,7 +356,7 @@ pub spec fn has_history(task: Task, swaps: [Swap], last: Layout) -> Bool {
 pub spec fn is_history(task: Task, swaps: [Swap], layouts: [Layout], last: Layout) -> Bool {
   layouts.size == swaps.size + 1
     and identical(layouts[swaps.size], last)
-    and (every layout in layouts { task.allows(layout) and task.serves_all(layout) })
+    and (every layout in layouts { is_sound(task, layout) })
     and every at, swap in swaps { leads(swap, task, layouts[at], layouts[at + 1]) }
 }
 

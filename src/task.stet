@@ -27,6 +27,10 @@ pub type Task {
   claim @demand.sum() <= max_travel and @demand.sum() * @network.total_length <= max_travel
   claim @prices.size == @demand.size and @prices.sum() <= max_cost
   claim every price in @prices { price >= 0 }
+  claim every hub in @existing { @prices[hub] == 0 }
+  claim if @goal is :most_in_range(budget, _) {
+    budget >= 0 and every best in @ideal { best is none }
+  }
   claim every node, best in @ideal {
     if best is some(trip) {
       (@sites.has(trip.hub) or @existing.has(trip.hub))
@@ -64,6 +68,11 @@ pub fn Task.new(problem: Problem, goal: Goal) -> Task fails Refusal {
 }
 
 fn prices_of(problem: Problem) -> List<Int> {
+  proved require problem.has_valid_prices(),
+    every hub in problem.existing { 0 <= hub < problem.demand.size }
+  claim result.size == problem.demand.size and result.sum() <= max_cost
+  claim every node, price in result { price == problem.price_at(node) and price >= 0 }
+
   var prices = problem.prices else List.filled(problem.demand.size, 1)
   for hub in problem.existing { prices[hub] = 0 }
   prices

@@ -1,7 +1,7 @@
 // Who uses each hub, and what losing it would cost.
 
 import ./layout { Trip }
-import ./measures { trip_at }
+import ./measures { are_nodes, demand_of, total_demand, trip_at }
 import ./problem { Goal }
 import ./task { Task, demand_at, reaches, under_ceiling, within_limit }
 
@@ -45,7 +45,7 @@ pub fn describe_hubs(task: Task, nodes: [Int], trips: [Trip?], backups: [Trip?])
     node,
     is_existing: task.existing.has(node),
     users: users[node],
-    demand: measures.total_demand(task, users[node]),
+    demand: total_demand(task, users[node]),
     loss: loss_of(task, trips, backups, node, users[node], longest_elsewhere(leaders, node)),
   })
 }
@@ -64,14 +64,23 @@ fn loss_of(
     is_longest_elsewhere(task.demand, trips, hub, elsewhere)
   claim result.is_true_to(task.goal, task.demand, trips, backups, hub)
 
-  reliant =
-    users.filter(user => task.is_in_range(trips[user]) and not task.is_in_range(backups[user]))
   Loss {
     stranded: users.filter(user => backups[user] is none),
     extra_trip: extra_trip(task, trips, backups, users),
     worst_trip: max(longest_trip(task.demand, backups, users), elsewhere),
-    extra_missed: measures.total_demand(task, reliant),
+    extra_missed: extra_missed(task, trips, backups, hub, users),
   }
+}
+
+// The demand of the users that have this hub in range, and no backup in range.
+fn extra_missed(task: Task, trips: [Trip?], backups: [Trip?], _hub: Int, users: [Int]) -> Int {
+  proved require are_choices(task, trips, backups), users == users_of(trips, _hub)
+  claim result == demand_of(task.demand, reliant_on(task.goal, trips, backups, _hub))
+
+  reliant =
+    users.filter(user => task.is_in_range(trips[user]) and not task.is_in_range(backups[user]))
+  prove reliant == reliant_on(task.goal, trips, backups, _hub)
+  total_demand(task, reliant)
 }
 
 // Whichever hub is lost, the longest trip to any other is to one of these two.
@@ -126,7 +135,7 @@ fn longest_trip(demand: [Int], trips: [Trip?], nodes: [Int]) -> Int {
 
 // How much farther these nodes would go to their backups. A stranded node makes no detour.
 fn extra_trip(task: Task, trips: [Trip?], backups: [Trip?], nodes: [Int]) -> Int {
-  proved require are_choices(task, trips, backups), measures.are_nodes(task, nodes)
+  proved require are_choices(task, trips, backups), are_nodes(task, nodes)
   claim result == nodes.sum(node => detour(task.demand, trips, backups, node))
 
   var total = 0
@@ -192,7 +201,7 @@ pub spec fn Loss.is_true_to(
   users = users_of(trips, lost)
   @stranded == users.filter(user => trip_at(backups, user) is none)
     and @extra_trip == users.sum(user => detour(demand, trips, backups, user))
-    and @extra_missed == reliant_on(goal, trips, backups, lost).sum(user => demand_at(demand, user))
+    and @extra_missed == demand_of(demand, reliant_on(goal, trips, backups, lost))
     and (every node in 0..trips.size {
       if demand_at(demand, node) > 0 and trip_without(trips, backups, lost, node) is some(trip) {
         trip.distance <= @worst_trip
@@ -206,6 +215,8 @@ pub spec fn Loss.is_true_to(
 
 // The users that have this hub in range, and no other.
 pub spec fn reliant_on(goal: Goal, trips: [Trip?], backups: [Trip?], hub: Int) -> [Int] {
+  opaque
+
   users_of(trips, hub).filter(user => {
     reaches(goal, trip_at(trips, user)) and not reaches(goal, trip_at(backups, user))
   })

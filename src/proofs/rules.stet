@@ -11,6 +11,48 @@ pub proof fn hubs_are_allowed(
 ) {
   require task.is_for(problem, goal), task.allows(layout), describes(placement, task, layout)
   claim keeps_existing_hubs(problem, placement) and uses_permitted_sites(problem, placement)
+  claim problem.cost_of(placement.hub_nodes()) == task.cost_of(layout.hubs)
+
+  prove every node: Int { placement.hub_nodes().has(node) == layout.hubs.has(node) }
+
+  costs_agree(problem, goal, task, layout.hubs, placement.hub_nodes())
+}
+
+proof fn costs_agree(problem: Problem, goal: Goal, task: Task, hubs: Set<Int>, nodes: [Int]) {
+  require task.is_for(problem, goal), every node: Int { nodes.has(node) == hubs.has(node) }
+  claim problem.cost_of(nodes) == task.cost_of(hubs)
+}
+
+proof fn part_is_no_more(task: Task, nodes: [Int], node: Int) {
+  require nodes.has(node)
+  claim demand_at(task.demand, node) <= demand_of(task.demand, nodes)
+}
+
+pub proof fn hubs_are_needed(task: Task, layout: Layout, placement: Placement) {
+  require task.allows(layout), has_none_spare(task, layout), describes(placement, task, layout)
+  require every hub in placement.hubs {
+    hub.is_true_to(task.goal, task.demand, placement.trips, placement.backups)
+  }
+
+  claim has_no_spare_hub(task.goal, placement)
+
+  if task.goal is :shortest_worst(_) | :shortest_total(_) { return }
+  prove every hub in placement.hubs {
+    every node in 0..task.demand.size {
+      if relies_on(task, layout, node, hub.node) {
+        if task.goal is :cover_within(_) {
+          hub.loss.stranded.size > 0
+        } else {
+          hub.loss.extra_missed > 0
+        }
+      }
+    }
+  } by {
+    prove users_of(placement.trips, hub.node).has(node)
+    prove reliant_on(task.goal, placement.trips, placement.backups, hub.node).has(node)
+    prove if task.goal is :cover_within(_) { hub.loss.stranded.has(node) }
+    part_is_no_more(task, reliant_on(task.goal, placement.trips, placement.backups, hub.node), node)
+  }
 }
 
 pub proof fn trips_are_nearest(
@@ -35,10 +77,12 @@ spec fn stage_of(task: Task, layout: Layout) -> Stage {
 }
 
 proof fn stage_keeps_rules(problem: Problem, goal: Goal, task: Task, layout: Layout) {
-  require task.is_for(problem, goal), task.allows(layout), task.serves_all(layout)
+  require task.is_for(problem, goal), is_sound(task, layout)
   claim stage_of(task, layout).keeps_rules(problem, goal)
+  claim problem.cost_of(layout.hubs.keys()) == task.cost_of(layout.hubs)
 
   choices_are_nearest(layout, task.network)
+  costs_agree(problem, goal, task, layout.hubs, layout.hubs.keys())
 }
 
 proof fn name_replay(problem: Problem, goal: Goal, placement: Placement, replay: Replay) {
@@ -62,7 +106,10 @@ pub proof fn swaps_are_true(
       has_true_swaps(problem, goal, placement)
     }
   } by {
-    prove every layout in history.layouts { stage_of(task, layout).keeps_rules(problem, goal) } by {
+    prove every layout in history.layouts {
+      stage_of(task, layout).keeps_rules(problem, goal)
+        and problem.cost_of(layout.hubs.keys()) == task.cost_of(layout.hubs)
+    } by {
       stage_keeps_rules(problem, goal, task, layout)
     }
 
