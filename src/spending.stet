@@ -42,8 +42,7 @@ fn first_bids(task: Task, layout: Layout, budget: Int, edit probe: Probe) -> Lis
 
   missed = missed_demand(task, layout)
   var bids = List<Bid>()
-  for site in task.sites.sorted_by(site => task.prices[site]) {
-    price = task.prices[site]
+  for (price, site) in task.sites.map(site => (task.prices[site], site)).sorted() {
     if price > budget { break }
     gain = gain_at(task, layout, site, edit probe)
     if gain > 0 { bids.push(Bid { site, price, gain }) }

@@ -33,7 +33,7 @@ pub fn Stakes.new(task: Task, layout: Layout, budget: Int) -> Stakes {
   }
 
   added = layout.hubs.keys().filter(hub => not task.existing.has(hub))
-  ranked = added.sorted_by(hub => demand[hub])
+  ranked = added.map(hub => (demand[hub], hub)).sorted().map(((_, hub)) => hub)
   Stakes { money_left: budget - cost(task, layout), demand, ranked }
 }
 
