@@ -79,7 +79,6 @@ pub fn missed_among(task: Task, layout: Layout, visits: [Visit]) -> Int {
     if not task.is_in_range(layout.choices[visit.node].nearest) { total += task.demand[visit.node] }
   }
 
-  proof within_limit(task, nodes)
   total
 }
 

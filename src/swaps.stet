@@ -29,6 +29,8 @@ pub fn improve(task: Task, edit layout: Layout) -> List<Swap> {
     // The layout keeps the rules after every swap, and not just after the last.
     invariant is_sound(task, layout)
     invariant is_history(task, swaps, layouts, layout)
+
+    // Each swap starts from the objective that the one before it left.
     invariant descend_to(swaps, objective(task, layout))
     decreases objective(task, layout)
 
@@ -149,7 +151,6 @@ fn lower_cost(task: Task, edit layout: Layout, edit probe: Probe, resume_at: Int
     has_none_spare(task, layout)
   }
 
-  proof choices_are_nearest(layout, task.network)
   forecast = Forecast(task, layout, task.goal.range())
   if forecast.unneeded.min_by(spare => (-task.prices[spare.hub], spare.change)) is some(spare) {
     return try_swap(task, edit layout, none, [spare.hub])
@@ -174,7 +175,6 @@ fn replace_hubs(task: Task, edit layout: Layout, site: Int, hubs: [Int]) -> Swap
     swap.improves(objective(task, old layout), objective(task, layout))
   }
 
-  proof choices_are_nearest(layout, task.network)
   prove every hub in hubs { 0 <= hub < task.prices.size }
   prove every price in task.prices { price <= max_cost }
   dearest = try hubs.max_by(hub => task.prices[hub])
@@ -187,8 +187,6 @@ fn replace_hubs(task: Task, edit layout: Layout, site: Int, hubs: [Int]) -> Swap
     invariant identical(layout, old layout)
 
     for second in hubs[at + 1..] {
-      invariant identical(layout, old layout)
-
       if task.prices[first] + task.prices[second] <= task.prices[site] { continue }
       if try_swap(task, edit layout, site, [first, second]) is some(swap) { return swap }
     }
@@ -272,7 +270,6 @@ fn try_swap(task: Task, edit layout: Layout, opened: Int?, closed: [Int]) -> Swa
   var trial = copy layout
   if opened is some(site) { trial.open(task.network, site) }
   for at, hub in closed {
-    invariant task.allows(trial)
     invariant every node: Int {
       trial.hubs.has(node)
         == (opened == node or (layout.hubs.has(node) and not closed[..at].has(node)))
@@ -287,8 +284,6 @@ fn try_swap(task: Task, edit layout: Layout, opened: Int?, closed: [Int]) -> Swa
     trial.close(task.network, hub)
   }
 
-  proof choices_are_nearest(layout, task.network)
-  proof choices_are_nearest(trial, task.network)
   prove if is_drop {
     task.serves_all(trial) and task.cost_of(trial.hubs) < task.cost_of(layout.hubs)
   } by {

@@ -13,8 +13,6 @@ pub proof fn hubs_are_allowed(
   claim keeps_existing_hubs(problem, placement) and uses_permitted_sites(problem, placement)
   claim problem.cost_of(placement.hub_nodes()) == task.cost_of(layout.hubs)
 
-  prove every node: Int { placement.hub_nodes().has(node) == layout.hubs.has(node) }
-
   costs_agree(problem, goal, task, layout.hubs, placement.hub_nodes())
 }
 
@@ -183,7 +181,6 @@ proof fn no_fewer_will_do(
   } by {
     shared = stand_in(task, others, a)
     same_piece(edges, b, shared, a)
-    way_back(edges, shared, b)
   }
 
   pigeonhole(hubs.keys(), hub => stand_in(task, others, hub), others.keys())

@@ -64,13 +64,7 @@ pub proof fn cost_is_bounded(task: Task, hubs: Set<Int>) {
   claim 0 <= task.cost_of(hubs) <= max_cost
 
   nodes = range_list(0, task.prices.size)
-  prove nodes.map(node => task.price_at(node)) == task.prices
   prove nodes.sum(node => task.price_at(node)) == task.prices.sum()
-  sum_le(
-    nodes,
-    node => if hubs.has(node) { task.price_at(node) } else { 0 },
-    node => task.price_at(node),
-  )
 }
 
 pub proof fn fewer_cost_no_more(task: Task, fewer: Set<Int>, more: Set<Int>) {
