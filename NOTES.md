@@ -27,9 +27,3 @@ None.
 - Every edge counts toward the limit of 10^18, even one that nobody would use. So leave out a closed road, and don't give it a huge length.
 - Every price is checked and counts toward its own limit of 10^18, even at an existing hub or where no hub is permitted.
 - Closing a spare hub is no swap by itself unless it lowers the objective. So on a budget, or if it's free, it closes in the swap that made it spare, or before the first swap.
-- A node has a whole-number price, which is 1 if prices are left out. An existing hub costs nothing. The shortest worst and total ignore prices when choosing.
-- Covering makes the new hubs' cost small. It stops only when no new hub can be dropped, and no one or two replaced by a single site that costs less.
-- A budget makes the missed demand small: that of all nodes with no hub in range. It stops only when neither opening a site nor moving a new hub, within the budget, would lower that. It never misses more than the best single affordable site would.
-- On a budget, the range cuts nobody off, and a piece of the network may be left without a hub.
-- A node is missed if it has demand and no hub in range. For a goal with no range, any connected hub is in range.
-- Prices are refused if they aren't one for each node, if one is negative, or if they add up to over 10^18. So is a negative budget or range.

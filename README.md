@@ -1,5 +1,5 @@
 # hubs
-Where should a few depots, relays or first-aid posts go? Give this Stet package an undirected network, the demand at each node, the permitted sites and any hubs that exist already. It chooses sites so that the worst or the total trip is short, or so that everyone is within a given distance.
+Where should a few depots, relays or first-aid posts go? Give this Stet package an undirected network, the demand at each node, the permitted sites and any hubs that exist already. It chooses sites so that the worst or the total trip is short, so that everyone is within a given distance, or so that a budget puts the most demand in range.
 
 Add it with `stet add DIR local/hubs`, where DIR is this folder.
 
@@ -18,6 +18,7 @@ fn main() {
     ],
     sites: :only([1, 3, 4]),
     existing: [0],
+    prices: [50, 2, 0, 9, 5],
   }
 
   placement = hubs.place(villages, :shortest_total(1))
@@ -25,42 +26,55 @@ fn main() {
   for hub in placement.hubs {
     Console.print("{hub.node} serves {hub.users}, and losing it adds {hub.loss.extra_trip}")
   }
+
+  plan = hubs.place(villages, :most_in_range(budget: 7, range: 3))
+  Console.print("for {plan.cost}, build at {plan.new_sites()}, and miss only {plan.missed}")
 }
 ```
 ```text
 build at [4], for a total of 135
 0 serves [0, 1], and losing it adds 185
 4 serves [2, 3, 4], and losing it adds 745
+for 7, build at [1, 4], and miss only [2]
 ```
-demo/main.stet is a longer example, with named places and all three goals.
+demo/main.stet is a longer example, with named places and all four goals.
 
 ## Goals
 | Goal | Its objective | First layout | Swaps |
 |-|-|-|-|
 | `:shortest_worst(count)` | The longest trip from a node that has demand | Farthest first | Move one hub |
 | `:shortest_total(count)` | The sum of demand times distance | Farthest first | Move one hub |
-| `:cover_within(range)` | The number of new hubs that it takes to reach every node | Greedy covering | Drop a hub, or replace two with one |
+| `:cover_within(range)` | What the new hubs cost that reach every node | Greedy covering, by nodes for the price | Drop a hub, or replace one or two with a site that costs less |
+| `:most_in_range(budget, range)` | The missed demand: that of all nodes with no hub in range, even those that no site could reach | Greedy, by demand for the price. It also tries starting from the best single site | Open a site, or move one hub, within the budget |
 
 `count` is the most new hubs to place. You get fewer only if no other site would shorten anyone's trip. A trip of exactly `range` is in range. Nodes are numbered from 0, one for each item of `demand`. Leave out `sites` to permit every node.
 
-The search stops when no single swap helps, so the answer may not be the best possible. That matters most for the worst trip, since a move that only ties isn't made: on a road of 13 evenly spaced nodes, three hubs leave a worst trip of 3 where 2 is possible. `:shortest_total` sometimes gives a shorter worst trip, so try both. Covering only saves hubs, and doesn't try to shorten trips that are in range.
+`prices` has a whole number for each node, and zero is allowed. Leave it out, and each is 1. An existing hub costs nothing, whatever its node's price. The shortest worst and total ignore prices when choosing.
+
+**On a budget,** all of it may be spent, and what's left over stays unspent. You're never refused for want of money, and never miss more than the best single affordable site would. The range is a target, and cuts nobody off: each node goes to its nearest hub however far that is, and backups, `worst`, the total and losses are figured as for the shortest total. But a piece of the network may get no hub, or lose its last new one in a swap, and its nodes are then unserved.
+
+When covering or on a budget, no new hub is spare, even a free one. So one swap may close several hubs.
+
+The search stops when no single swap helps, so the answer may not be the best possible. That matters most for the worst trip, since a move that only ties isn't made: on a road of 13 evenly spaced nodes, three hubs leave a worst trip of 3 where 2 is possible. `:shortest_total` sometimes gives a shorter worst trip, so try both. Covering and a budget don't try to shorten trips that are in range. A budget doesn't look for the cheapest way to miss as little, either, so if it has money to spare, try covering too.
 
 ## The placement
 | Field | What it holds |
 |-|-|
 | `hubs` | Each hub's `node`, `is_existing`, `users`, their `demand`, and its `loss` |
-| `hubs[i].loss` | If that hub alone were lost: the users left `stranded`, the `extra_trip` (demand times distance) for its other users, and the network's `worst_trip` afterward |
+| `hubs[i].loss` | If that hub alone were lost: the users left `stranded`, the `extra_trip` (demand times distance) for its other users, the network's `worst_trip` afterward, and `extra_missed`, the demand that's in range now and then wouldn't be |
 | `trips`, `backups` | For each node, the `hub` and `distance` of its nearest and second-nearest hub, or none if there's none in reach |
 | `worst` | The `node` and `distance` of the worst-served node that has demand |
 | `total_trip`, `objective` | The sum of demand times distance, and the goal's objective |
+| `cost` | What the new hubs cost together |
+| `missed` | The nodes that have demand and no hub in range, in order. For a goal with no range, any connected hub is in range |
 | `swaps` | What each swap `opened` and `closed`, with the objective `before` and `after` it |
 | `new_sites()`, `unserved()` | The nodes that get a new hub, and those that have no hub in reach |
 
 **Look at `unserved()`.** A node that no site can reach isn't an error, and isn't counted in `worst` or `total_trip`.
 
-**Look at `loss.stranded` first.** Stranded users aren't counted in `extra_trip` or `worst_trip`, so both are 0 for the loss of the only hub.
+**Look at `loss.extra_missed` and `loss.stranded` first.** Stranded users aren't counted in `extra_trip` or `worst_trip`, so both are 0 for the loss of the only hub.
 
-`place` fails with a `Refusal` for a node that doesn't exist, a negative number, or a total length times total demand over 10^18. If the network is in pieces, and `count` is too few for those that have demand and a site, it fails with `:too_few_hubs(needed)`.
+`place` fails with a `Refusal` for a node that doesn't exist, a negative number, a total length times total demand over 10^18, prices that aren't one for each node, or prices that add up to over 10^18. If the network is in pieces, and `count` is too few for those that have demand and a site, it fails with `:too_few_hubs(needed)`.
 
 ## Speed
 Memory grows with the nodes and edges, since there's no table of distances. With a few hubs, time grows roughly as sites times nodes, divided by hubs, so fewer permitted sites make it quicker. Each new hub and each swap can also take a pass over the whole network, so thousands of new hubs are slow again. Existing hubs cost little. These times are from bench/main.stet, on one core, for a street grid with every node permitted.
@@ -73,6 +87,8 @@ Memory grows with the nodes and edges, since there's no table of distances. With
 | 100,000 | 500 to 1,000 | Up to a minute, in 40 MB |
 | 100,000 | 20,000 | Up to 3 minutes |
 
+A budget takes about as long as the other goals: on those 10,000 nodes, with money for 20 hubs, under 10 s for each range from 300 to 100,000 that was tried. A range so long that one hub reaches nearly everyone can take half a minute if the network is in pieces, as it does when covering. Prices that fall steadily across a network can make covering take thousands of small swaps.
+
 ## What's proved
 The claims are in hubs.stet and src/rules.stet, and measure distance by routes along your own edges. They hold for every problem and goal.
 
@@ -80,32 +96,38 @@ The claims are in hubs.stet and src/rules.stet, and measure distance by routes a
 
 A refusal:
 - A bad problem is always refused, and the refusal names something that's really wrong with it.
-- A good problem is refused only with `:too_few_hubs(needed)`, which covering never gives. `needed` is then more than `count`, that many new hubs can serve everyone who has demand and is in reach, and fewer can't.
+- A good problem is refused only with `:too_few_hubs(needed)`, which covering and a budget never give. `needed` is then more than `count`, that many new hubs can serve everyone who has demand and is in reach, and fewer can't.
 
 A placement:
-- Each served node goes to its nearest hub, and its backup is the nearest of the others. Their distances are those of the shortest routes, and are in range. A tie goes to the lower hub.
+- Each served node goes to its nearest hub, and its backup is the nearest of the others. Their distances are those of the shortest routes, and when covering are in range. A tie goes to the lower hub.
 - Every existing hub stays. New hubs are on permitted sites, and there are at most `count`. The hubs are listed once each, in order.
-- When covering, a node is unserved only if no permitted site or existing hub is in range. With the other goals, a node that has demand is unserved only if none is connected to it.
-- `worst`, `total_trip`, `objective` and each hub's `users` and `demand` agree with the trips and the hubs. `unserved()` lists just the nodes without a trip, and `new_sites()` has just the new hubs.
-- Each hub's `loss` is what would happen if everyone went to the nearest of the hubs that were left. Those with none in reach are in `stranded`, and in neither of its figures.
+- On a budget, the new hubs cost no more than it.
+- When covering or on a budget, no new hub is spare: losing it would strand a node, or miss more demand, respectively.
+- When covering, a node is unserved only if no permitted site or existing hub is in range. With the shortest worst or total, a node that has demand is unserved only if none is connected to it.
+- `worst`, `total_trip`, `cost`, `missed`, `objective` and each hub's `users` and `demand` agree with the trips, the hubs and your prices. `unserved()` lists just the nodes without a trip, and `new_sites()` has just the new hubs.
+- Each hub's `loss` is what would happen if everyone went to the nearest of the hubs that were left. Those with none in reach are in `stranded`, and in neither `extra_trip` nor `worst_trip`. `extra_missed` is the demand of those who have that hub in range, and no other.
 
 Its swaps:
 - Each swap opened and closed just the hubs that it lists, and the last one ends at the placement's hubs. Its `before` and `after` are the true objectives of the hubs that were open before and after it.
-- Before and after each swap, the existing hubs are open, the others are on permitted sites, and everyone who has to be served is.
-- `after` is always less than `before`. That, and that nobody loses service, holds because it's checked on each swap before it's accepted.
+- Before and after each swap, the existing hubs are open, the others are on permitted sites and within any budget, and everyone who has to be served is.
+- `after` is always less than `before`. That, that nobody who has to be served loses service, and that a swap keeps to the budget, hold because they're checked on each swap before it's accepted.
 
 ## What's only tested
 The proofs say that an answer is allowed and truly described, and not that it's a good one. These are only tested:
 - that no helpful swap is left
+- that a budget never misses more than the best single affordable site would
 - that the worst trip is at most three times the best possible
 - that you get fewer hubs than `count` only if no other site would shorten anyone's trip
 - that the first layout is farthest first or greedy, which a few examples check
+- that the shortest worst and total ignore prices, and that calls without prices choose as they did before there were any
 - that `new_sites()` is in order, with no repeats
 - how many swaps a call makes, and how long it takes
 
 | Test | Its problems | What it checks |
 |-|-|-|
-| tests/against_model.tests | Thousands, of up to 14 nodes | Every field against a brute-force model, `:too_few_hubs`, and the first three points above |
+| tests/against_model.tests | Thousands, of up to 30 nodes, with and without prices | Every field against a brute-force model, `:too_few_hubs`, and the first four points above |
+| tests/budget_cases.tests | Small ones, worked by hand | Plans on a budget, covering with prices, and refusals |
+| tests/unpriced.tests | 220, without prices | That the sites and swaps are those recorded before there were prices |
 | tests/effort.tests | Towns and long roads, with very uneven demand. Also 200,000 nodes, with very many existing hubs or pieces | That the worst trip takes few swaps, and that the large calls end within a test's limit |
-| test/county.stet | 10,000 nodes in four pieces, with uneven lengths and demand near the limit, about 200 sites, and existing hubs | For each goal, every field and each swap against a separate search, and that no helpful swap is left. Also `:too_few_hubs` |
+| test/county.stet | 10,000 nodes in four pieces, with uneven lengths, demand and prices near their limits, about 200 sites, and existing hubs | For each goal, every field and each swap against a separate search, and that no helpful swap is left. Also `:too_few_hubs` |
 | test/large.stet | A grid of 10,000 nodes, with every length and demand 1, and every node permitted | For each goal, every field and each swap against that search. It doesn't look for a helpful swap that's left |
