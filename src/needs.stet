@@ -1,5 +1,7 @@
 // Which new hubs are needed. One that isn't is spare: whoever it has in range has another hub too.
 
+part proofs/needs
+
 import ./layout { Layout, choices_are_nearest }
 import ./task { Task, fewer_cost_no_more, reaches }
 
@@ -128,18 +130,4 @@ pub spec fn has_none_idle(task: Task, layout: Layout) -> Bool {
       }
     }
   }
-}
-
-pub proof fn spare_can_close(task: Task, before: Layout, after: Layout, hub: Int) {
-  require task.allows(before), task.serves_all(before), after.is_settled(task.network)
-  require is_spare(task, before, hub), task.goal is :cover_within(_) | :most_in_range(_, _)
-  require every node: Int {
-    after.hubs.has(node) == (node != hub and before.hubs.has(node))
-  }
-
-  claim task.serves_all(after)
-
-  choices_are_nearest(before, task.network)
-  choices_are_nearest(after, task.network)
-  prove every node in 0..task.demand.size { not relies_on(task, before, node, hub) }
 }

@@ -293,10 +293,11 @@ fn try_swap(task: Task, edit layout: Layout, opened: Int?, closed: [Int]) -> Swa
 
   if not task.is_met_by(trial) { return none }
   idle = close_idle(task, edit trial)
+  if opened is some(site) and idle.has(site) { return none }  // A swap's site has to stay open.
   if task.goal is :most_in_range(budget, _) and cost(task, trial) > budget { return none }
   before = objective(task, layout)
   after = objective(task, trial)
-  if after >= before or (opened is some(site) and idle.has(site)) { return none }
+  if after >= before { return none }
   layout = trial
   Swap { opened, closed: closed + idle, before, after }
 }
