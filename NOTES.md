@@ -1,7 +1,7 @@
 # Notes
 
 ## Open questions
-None.
+- **May a rough covering plan keep a spare hub?** Covering drops a spare hub that has a price by a swap, so a search that just stopped at its limit would often break rule 10. The ticket on limiting swaps doesn't mention that rule, so I kept it: at the limit, the hubs that are spare still close (see the last rule below). Such a plan costs less than one that just stopped, and each hub that closes takes a pass over the network.
 
 ## Rules that must always hold
 1. Every served node is sent to its nearest hub, and its backup is the next nearest.
@@ -13,7 +13,9 @@ None.
 7. A good problem is refused only if no choice of that many hubs could serve everyone in reach. It's never refused for want of money.
 8. Every call ends, and doesn't panic or overflow.
 9. On a budget, the new hubs never cost more than I have, at the end or after any swap.
-10. When covering or on a budget, no new hub is spare, even a free one: closing it would leave a node unserved, or miss more demand, respectively.
+10. When covering or on a budget, no new hub is spare, even a free one: closing it would leave a node unserved, or miss more demand, respectively. That holds with any limit on swaps.
+11. A call never makes more swaps than its limit.
+12. If the call without a limit makes no more swaps than my limit, I get exactly its placement.
 
 ## Other rules
 - A node that's equally near two hubs goes to the one with the lower number. Across an edge of no length, that can take a hub's own node away from it.
@@ -27,3 +29,5 @@ None.
 - Every edge counts toward the limit of 10^18, even one that nobody would use. So leave out a closed road, and don't give it a huge length.
 - Every price is checked and counts toward its own limit of 10^18, even at an existing hub or where no hub is permitted.
 - Closing a spare hub is no swap by itself unless it lowers the objective. So on a budget, or if it's free, it closes in the swap that made it spare, or before the first swap.
+- A negative limit on swaps is refused first, whatever else is wrong with the call.
+- When covering reaches its limit on swaps, the hubs that are spare close in the last swap, whose `closed` and `after` include them. With a limit of 0 they close before any swap, and aren't listed. They're the hubs that the search would have dropped next.
