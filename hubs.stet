@@ -30,8 +30,10 @@ pub type Trip = layout.Trip
 pub type Worst = measures.Worst
 pub type Swap = swaps.Swap
 
-// Chooses sites for new hubs. The same problem and goal always give the same placement.
-pub fn place(problem: Problem, goal: Goal) -> Placement fails Refusal {
+// Chooses sites for new hubs. The same arguments always give the same placement.
+//
+// The search runs until no swap helps, or until it has made `max_swaps`, for a rough plan sooner.
+pub fn place(problem: Problem, goal: Goal, max_swaps: Int? = none) -> Placement fails Refusal {
   claim never panics
   claim terminates
 
@@ -48,13 +50,18 @@ pub fn place(problem: Problem, goal: Goal) -> Placement fails Refusal {
   claim if succeeds { rules.foresees_losses(problem, goal, result) }
   claim if succeeds { swaps.descend_to(result.swaps, result.objective) }
   claim if succeeds { rules.has_true_swaps(problem, goal, result) }
+  claim if succeeds and max_swaps is some(limit) { result.swaps.size <= limit }
 
-  // A problem is refused just when it has to be, and for a true reason.
-  claim if not problem.is_valid(goal) { fails refusal and problem.deserves(goal, refusal) }
-  claim if problem.is_valid(goal) {
+  // A call is refused just when it has to be, and for a true reason.
+  claim if max_swaps is some(limit) and limit < 0 {
+    fails :negative_swap_limit
+  } else if not problem.is_valid(goal) {
+    fails refusal and problem.deserves(goal, refusal)
+  } else {
     succeeds or (fails :too_few_hubs(needed) and rules.is_too_few(problem, goal, needed))
   }
 
+  if max_swaps is some(limit) and limit < 0 { fail :negative_swap_limit }
   task = Task(problem, goal)
   proof rules.refusal_is_just(problem, goal, task)
   var layout = match goal {
@@ -63,7 +70,7 @@ pub fn place(problem: Problem, goal: Goal) -> Placement fails Refusal {
     :most_in_range(budget, _) => spending.greedy_spend(task, budget)
   }
 
-  accepted = swaps.improve(task, edit layout)
+  accepted = swaps.improve(task, edit layout, max_swaps)
   placement = report.describe(task, layout, accepted)
   proof rules.hubs_are_allowed(problem, goal, task, layout, placement)
   proof rules.hubs_are_needed(task, layout, placement)

@@ -48,6 +48,7 @@ pub type Refusal =
   | wrong_price_count
   | negative_price(Int)  // Holds the node.
   | prices_too_large
+  | negative_swap_limit
 
 Refusal is Shown {
   fn text(self) -> Text {
@@ -61,6 +62,7 @@ Refusal is Shown {
       :wrong_price_count => "the prices aren't one for each node"
       :negative_price(node) => "node {node} has a negative price"
       :prices_too_large => "the prices add up to over 10^18, so use larger units"
+      :negative_swap_limit => "the limit on swaps is negative"
     }
   }
 }
@@ -158,7 +160,7 @@ pub spec fn Problem.deserves(self, goal: Goal, refusal: Refusal) -> Bool {
     :negative_demand(node) => 0 <= node < @demand.size and @demand[node] < 0
     :negative_goal => goal.is_negative()
     :too_large => not @is_small_enough()
-    :too_few_hubs(_) => false
+    :too_few_hubs(_) | :negative_swap_limit => false
     :wrong_price_count => @prices is some(prices) and prices.size != @demand.size
     :negative_price(node) =>
       @prices is some(prices) and 0 <= node < prices.size and prices[node] < 0

@@ -1,6 +1,7 @@
-// Improves a layout by swaps, until none that it knows of would help.
+// Improves a layout by swaps, until none that it knows of would help, or it has made as many as it
+// may.
 //
-// A forecast only proposes a swap. `try_swap` alone changes the layout, after measuring the result.
+// A forecast only proposes a swap. `try_swap` alone makes one, after measuring the result.
 
 import ./forecast { Forecast, Spare }
 import ./layout { Choices, Layout, choices_are_nearest }
@@ -16,8 +17,9 @@ import ./usage { users_by_node }
 pub data Swap { opened: Int?, closed: List<Int>, before: Int, after: Int }
 
 // Returns the swaps that it made, in order.
-pub fn improve(task: Task, edit layout: Layout) -> List<Swap> {
-  proved require is_sound(task, layout)
+pub fn improve(task: Task, edit layout: Layout, max_swaps: Int? = none) -> List<Swap> {
+  proved require is_sound(task, layout), if max_swaps is some(limit) { limit >= 0 }
+  claim if max_swaps is some(limit) { result.size <= limit }
   claim is_sound(task, layout) and has_none_spare(task, layout)
   claim task.goal is :most_in_range(_, _) or layout.hubs.size <= old layout.hubs.size
   claim descend_to(result, objective(task, layout))
@@ -25,7 +27,7 @@ pub fn improve(task: Task, edit layout: Layout) -> List<Swap> {
 
   var swaps = List<Swap>(), probe = Probe(task.demand.size), resume_at = 0
   spec var layouts: [Layout] = [layout]
-  loop {
+  while max_swaps != swaps.size {
     // The layout keeps the rules after every swap, and not just after the last.
     invariant is_sound(task, layout)
     invariant is_history(task, swaps, layouts, layout)
@@ -46,6 +48,34 @@ pub fn improve(task: Task, edit layout: Layout) -> List<Swap> {
     swaps.push(swap)
     spec layouts = layouts + [layout]
   }
+
+  if task.goal is :cover_within(_) { finish_cover(task, edit layout, edit swaps) }
+  swaps
+}
+
+// Covering drops spare hubs by swaps, so a search that's cut short may still have some. They close
+// as part of its last swap, or of the first layout if it made none.
+fn finish_cover(task: Task, edit layout: Layout, edit swaps: List<Swap>) {
+  spare = close_spare(task, edit layout)
+  edit last = swaps.last() else return
+  last.closed += spare
+  last.after = objective(task, layout)
+}
+
+// Closes the spare hubs that the search would have dropped next, and returns them.
+fn close_spare(task: Task, edit layout: Layout) -> List<Int> {
+  var closed = List<Int>()
+  while hub_to_drop(task, Forecast(task, layout, task.goal.range())) is some(hub) {
+    layout.close(task.network, hub)
+    closed.push(hub)
+  }
+
+  closed
+}
+
+// The dearest spare hub, and of those, the one whose users would go least out of their way.
+fn hub_to_drop(task: Task, forecast: Forecast) -> Int? {
+  forecast.unneeded.min_by(spare => (-task.prices[spare.hub], spare.change))?.hub
 }
 
 fn shorten_total(task: Task, edit layout: Layout, edit probe: Probe, resume_at: Int) -> Swap? {
@@ -152,9 +182,7 @@ fn lower_cost(task: Task, edit layout: Layout, edit probe: Probe, resume_at: Int
   }
 
   forecast = Forecast(task, layout, task.goal.range())
-  if forecast.unneeded.min_by(spare => (-task.prices[spare.hub], spare.change)) is some(spare) {
-    return try_swap(task, edit layout, none, [spare.hub])
-  }
+  if hub_to_drop(task, forecast) is some(hub) { return try_swap(task, edit layout, none, [hub]) }
 
   for site in vacant_sites(task, layout, resume_at) {
     invariant identical(layout, old layout)

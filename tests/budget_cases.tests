@@ -1,20 +1,9 @@
 // Worked cases for prices, budgets and who is missed.
 
 import hubs { Goal, Loss, Problem, Refusal, Trip, Worst, place }
-import ./samples { road }
+import ./samples { road, villages }
 
 const limit = 1_000_000_000_000_000_000
-
-// The villages of README.md.
-fn villages(prices: List<Int>? = none) -> Problem {
-  Problem {
-    ..road([4, 6, 2, 3]),
-    demand: [10, 5, 20, 5, 40],
-    sites: :only([1, 3, 4]),
-    existing: [0],
-    prices,
-  }
-}
 
 test "the range is a target, and cuts nobody off" {
   placement = place(villages(), :most_in_range(budget: 1, range: 3))

@@ -9,6 +9,17 @@ pub fn road(lengths: [Int]) -> Problem {
   Problem { demand: List.filled(lengths.size + 1, 1), edges }
 }
 
+// The villages of README.md.
+pub fn villages(prices: List<Int>? = none) -> Problem {
+  Problem {
+    ..road([4, 6, 2, 3]),
+    demand: [10, 5, 20, 5, 40],
+    sites: :only([1, 3, 4]),
+    existing: [0],
+    prices,
+  }
+}
+
 // A problem of up to 14 nodes. Many have ties, loops, parallel edges, edges of no length, nodes
 // without demand, several pieces, and sites or hubs that are listed twice.
 pub fn tangle(seed: Int) -> Problem {
