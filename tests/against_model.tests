@@ -1,8 +1,8 @@
 // Checks whole placements against the plain model, on many small networks.
 
-import hubs { Edge, Goal, Loss, Placement, Problem, Trip, place }
+import hubs { Edge, Goal, Loss, Placement, Problem, Swap, Trip, place }
 import ./plain { Model }
-import ./samples { lane, tangle, with_prices }
+import ./samples { lane, road, tangle, with_prices }
 
 fn any_goal() -> Goal {
   each(
@@ -32,6 +32,14 @@ test "prices and budgets keep every rule along a lane" {
   }
 }
 
+// Some of these have a swap that opens a site and makes another hub spare, which is rare elsewhere.
+test "covering keeps every rule along a short road with prices" {
+  range = each(1, 2)
+  for seed in 0..1000 {
+    expect_rules(with_prices(road(List.filled(8, 1)), seed), :cover_within(range))
+  }
+}
+
 test "the shortest worst and total ignore prices when choosing" {
   goal: Goal = each(:shortest_worst(3), :shortest_total(3))
   for seed in 0..150 {
@@ -44,9 +52,43 @@ fn expect_rules(problem: Problem, goal: Goal) {
   model = Model(problem)
   placement = place(problem, goal) catch refusal {
     expect refusal is :too_few_hubs(needed) and is_just_enough(model, goal, needed)
+    expect place(problem, goal, max_swaps: 0) fails again and again == refusal
     return
   }
 
+  expect_sound(model, goal, placement)
+  expect_no_swap_left(model, goal, placement.hubs.map(hub => hub.node), placement)
+  expect_each_limit(model, goal, placement)
+}
+
+// Tries every limit that could matter, beside the placement that has none.
+fn expect_each_limit(model: Model, goal: Goal, full: Placement) {
+  for limit in 0..full.swaps.size {
+    rough = place(model.problem, goal, max_swaps: limit)
+    expect_sound(model, goal, rough)
+    expect rough.swaps == cut_short(full.swaps, limit)
+    expect rough.objective >= full.objective
+  }
+
+  for limit in [full.swaps.size, full.swaps.size + 1] {
+    expect place(model.problem, goal, max_swaps: limit) == full
+  }
+}
+
+// The first swaps. The last of them takes in any that come next and only drop a hub.
+fn cut_short(swaps: [Swap], limit: Int) -> List<Swap> {
+  var kept = copy swaps[..limit]
+  for swap in swaps[limit..] {
+    if limit == 0 or swap.opened is not none { break }
+    kept[limit - 1].closed += swap.closed
+    kept[limit - 1].after = swap.after
+  }
+
+  kept
+}
+
+// The rules that hold however early the search stops.
+fn expect_sound(model: Model, goal: Goal, placement: Placement) {
   hubs = placement.hubs.map(hub => hub.node)
   expect model.serves_all(goal, hubs) and model.affords(goal, hubs)
   expect_allowed_hubs(model, goal, placement)
@@ -54,7 +96,6 @@ fn expect_rules(problem: Problem, goal: Goal) {
   expect_true_figures(model, goal, hubs, placement)
   expect_true_losses(model, goal, hubs, placement)
   expect_improving_swaps(model, goal, hubs, placement)
-  expect_no_swap_left(model, goal, hubs, placement)
   expect_no_spare_hub(model, goal, hubs, placement)
   if goal is :most_in_range(_, _) { expect_no_better_single_site(model, goal, placement) }
 }
@@ -180,9 +221,10 @@ fn expect_no_better_single_site(model: Model, goal: Goal, placement: Placement) 
 test "the worst trip is at most three times the best that's possible" {
   count = each(1, 2, 3)
   goal: Goal = :shortest_worst(count)
+  max_swaps: Int? = each(none, 0)
   for seed in 0..100 {
     model = Model(tangle(seed))
-    placement = place(model.problem, goal) catch :too_few_hubs(_) { continue }
+    placement = place(model.problem, goal, max_swaps) catch :too_few_hubs(_) { continue }
     for hubs in model.layouts(count) {
       if model.serves_all(goal, hubs) { expect placement.objective <= 3 * model.worst(goal, hubs) }
     }

@@ -83,3 +83,10 @@ test "covering closes the hubs that are still spare in its last swap" {
   expect placement.new_sites() == [1, 4] and placement.cost == 11
   expect placement.swaps == [Swap { opened: none, closed: [3, 0], before: 14, after: 11 }]
 }
+
+test "covering closes a hub that its last swap makes spare" {
+  problem = Problem { ..even_road(5), prices: [4, 7, 3, 2, 1] }
+  expect place(problem, :cover_within(1)).swaps.map(swap => swap.closed) == [[2], [4]]
+  expect place(problem, :cover_within(1), max_swaps: 1).swaps
+    == [Swap { opened: 3, closed: [2, 4], before: 8, after: 6 }]
+}
