@@ -1,8 +1,8 @@
 // Times one goal on a square grid of streets with random lengths and demand. With `priced`, a site
-// costs from 1 to 199, and otherwise 1.
+// costs from 1 to 199, and otherwise 1. With `swaps`, the search makes at most that many.
 //
-//     bench [priced] SIDE worst|total|cover AMOUNT
-//     bench [priced] SIDE budget BUDGET RANGE
+//     bench [priced] SIDE worst|total|cover AMOUNT [swaps LIMIT]
+//     bench [priced] SIDE budget BUDGET RANGE [swaps LIMIT]
 
 import hubs { Edge, Goal, Problem }
 import random
@@ -25,10 +25,15 @@ fn town(side: Int, is_priced: Bool) -> Problem {
   Problem { demand, edges, prices }
 }
 
-fn read_arguments() -> (Problem, Goal)? {
+fn read_arguments() -> (Problem, Goal, Int?)? {
   args = Env.args()
   is_priced = args is ["priced", ..]
-  words = args[Int(is_priced)..]
+  var words = args[Int(is_priced)..], max_swaps: Int? = none
+  if words.last_items(2) is ["swaps", limit] {
+    max_swaps = try limit.to_int()
+    words = words[..words.size - 2]
+  }
+
   side = try words.first()
   goal: Goal = match words[1..] {
     ["worst", count] => :shortest_worst(try count.to_int())
@@ -38,17 +43,19 @@ fn read_arguments() -> (Problem, Goal)? {
     else => return none
   }
 
-  (town(try Size.of(try side.to_int()), is_priced), goal)
+  (town(try Size.of(try side.to_int()), is_priced), goal, max_swaps)
 }
 
 fn main() -> u8 {
-  (problem, goal) = read_arguments() else {
-    Log.line("usage: bench [priced] SIDE (worst|total|cover AMOUNT | budget BUDGET RANGE)")
+  (problem, goal, max_swaps) = read_arguments() else {
+    Log.line(
+      "usage: bench [priced] SIDE (worst|total|cover AMOUNT | budget BUDGET RANGE) [swaps LIMIT]"
+    )
     return 2
   }
 
   start = Clock.monotonic()
-  placement = hubs.place(problem, goal)
+  placement = hubs.place(problem, goal, max_swaps)
   elapsed = Clock.monotonic() - start
 
   seeded = placement.swaps.first()?.before else placement.objective

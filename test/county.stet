@@ -1,4 +1,5 @@
-// Runs each goal on an uneven network of 10,000 nodes, and audits all of the answer.
+// Runs each goal on an uneven network of 10,000 nodes, with and without a limit on swaps, and
+// audits all of each answer.
 
 import hubs { Edge, Goal, Problem }
 import random
@@ -46,6 +47,16 @@ fn check(problem: Problem, goal: Goal) {
   audit = Audit(problem, goal)
   audit.check(placement)
   audit.check_no_swap_is_left(placement)
+
+  for limit in [0, placement.swaps.size.ceil_div(2)] {
+    rough = hubs.place(problem, goal, max_swaps: limit)
+    if rough.swaps.size != limit { fail Mismatch { what: "the swaps for a limit of {limit}" } }
+    audit.check(rough)
+  }
+
+  if hubs.place(problem, goal, max_swaps: placement.swaps.size) != placement {
+    fail Mismatch { what: "a limit that's just high enough" }
+  }
 }
 
 fn hubs_needed(problem: Problem, goal: Goal) -> Int? {

@@ -110,6 +110,10 @@ fn Audit.check_losses(self, hubs: [Int], placement: Placement) {
     if @goal is :most_in_range(_, _) and not @problem.existing.has(hub.node) {
       confirm(extra_missed > 0, "the need for hub {hub.node}")
     }
+
+    if @goal is :cover_within(_) and not @problem.existing.has(hub.node) {
+      confirm(not loss.stranded.is_empty(), "the need for hub {hub.node}")
+    }
   }
 }
 
