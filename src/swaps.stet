@@ -3,14 +3,18 @@
 //
 // A forecast only proposes a swap. `try_swap` alone makes one, after measuring the result.
 
+part proofs/swaps
+
 import ./forecast { Forecast, Spare }
 import ./layout { Choices, Layout, choices_are_nearest }
 import ./measures { cost, is_score, missed_demand, objective, worst_served }
-import ./needs { close_idle, has_none_idle, has_none_spare, is_spare, spare_can_close }
+import ./needs {
+  close_idle, has_none_idle, has_none_spare, is_spare, none_can_close, spare_can_close,
+}
 import ./probe { Probe }
 import ./problem { Goal, max_cost }
 import ./stakes { Stakes }
-import ./task { Task, opening_adds_its_price }
+import ./task { Task, fewer_cost_no_more, opening_adds_its_price }
 import ./usage { users_by_node }
 
 // `before` and `after` are values of the objective.
@@ -34,6 +38,8 @@ pub fn improve(task: Task, edit layout: Layout, max_swaps: Int? = none) -> List<
 
     // Each swap starts from the objective that the one before it left.
     invariant descend_to(swaps, objective(task, layout))
+    invariant if max_swaps is some(limit) { swaps.size <= limit }
+    invariant drops_came_first(task, swaps, layouts)
     decreases objective(task, layout)
 
     found = match task.goal {
@@ -49,32 +55,63 @@ pub fn improve(task: Task, edit layout: Layout, max_swaps: Int? = none) -> List<
     spec layouts = layouts + [layout]
   }
 
-  if task.goal is :cover_within(_) { finish_cover(task, edit layout, edit swaps) }
+  if task.goal is :cover_within(_) {
+    finish_cover(task, edit layout, edit swaps, proof_only(History { layouts }))
+  }
+
   swaps
 }
 
 // Covering drops spare hubs by swaps, so a search that's cut short may still have some. They close
 // as part of its last swap, or of the first layout if it made none.
-fn finish_cover(task: Task, edit layout: Layout, edit swaps: List<Swap>) {
+fn finish_cover(
+  task: Task,
+  edit layout: Layout,
+  edit swaps: List<Swap>,
+  history: ProofOnly<History>,
+) {
+  proved require task.goal is :cover_within(_), is_sound(task, layout)
+  proved require is_history(task, swaps, history.layouts, layout),
+    descend_to(swaps, objective(task, layout))
+  proved require drops_came_first(task, swaps, history.layouts)
+  claim is_sound(task, layout) and has_none_spare(task, layout)
+  claim swaps.size == old swaps.size and layout.hubs.size <= old layout.hubs.size
+  claim descend_to(swaps, objective(task, layout)) and has_history(task, swaps, layout)
+
   spare = close_spare(task, edit layout)
-  edit last = swaps.last() else return
-  last.closed += spare
-  last.after = objective(task, layout)
+  if edit swaps.last() is some(last) {
+    last.closed += spare
+    last.after = objective(task, layout)
+  }
+
+  proof last_swap_grows(task, old swaps, swaps, history.layouts, old layout, layout, spare)
 }
 
 // Closes the spare hubs that the search would have dropped next, and returns them.
 fn close_spare(task: Task, edit layout: Layout) -> List<Int> {
+  proved require task.goal is :cover_within(_), task.allows(layout), task.serves_all(layout)
+  claim task.allows(layout) and task.serves_all(layout) and has_none_spare(task, layout)
+  claim only_closed(old layout, layout, result)
+
   var closed = List<Int>()
-  while hub_to_drop(task, Forecast(task, layout, task.goal.range())) is some(hub) {
+  loop {
+    invariant task.allows(layout) and task.serves_all(layout)
+    invariant only_closed(old layout, layout, closed)
+    decreases layout.hubs.size
+
+    forecast = Forecast(task, layout, task.goal.range())
+    hub = hub_to_drop(task, forecast) else return closed
+    spec before = layout
     layout.close(task.network, hub)
+    proof spare_can_close(task, before, layout, hub)
     closed.push(hub)
   }
-
-  closed
 }
 
 // The dearest spare hub, and of those, the one whose users would go least out of their way.
 fn hub_to_drop(task: Task, forecast: Forecast) -> Int? {
+  proved require every spare in forecast.unneeded { 0 <= spare.hub < task.prices.size }
+
   forecast.unneeded.min_by(spare => (-task.prices[spare.hub], spare.change))?.hub
 }
 
@@ -180,6 +217,8 @@ fn lower_cost(task: Task, edit layout: Layout, edit probe: Probe, resume_at: Int
   } else {
     has_none_spare(task, layout)
   }
+
+  claim if result?.opened is not none { has_none_spare(task, old layout) }
 
   forecast = Forecast(task, layout, task.goal.range())
   if hub_to_drop(task, forecast) is some(hub) { return try_swap(task, edit layout, none, [hub]) }
@@ -382,6 +421,24 @@ pub spec fn is_history(task: Task, swaps: [Swap], layouts: [Layout], last: Layou
     and identical(layouts[swaps.size], last)
     and (every layout in layouts { is_sound(task, layout) })
     and every at, swap in swaps { leads(swap, task, layouts[at], layouts[at + 1]) }
+}
+
+// Covering only opens a site when it has no hub to drop.
+spec fn drops_came_first(task: Task, swaps: [Swap], layouts: [Layout]) -> Bool {
+  every at, swap in swaps {
+    if task.goal is :cover_within(_) and swap.opened is not none {
+      at < layouts.size and has_none_spare(task, layouts[at])
+    }
+  }
+}
+
+// These hubs closed, and nothing else changed.
+spec fn only_closed(before: Layout, after: Layout, closed: [Int]) -> Bool {
+  after.hubs.size <= before.hubs.size
+    and (every hub in closed { before.hubs.has(hub) })
+    and every hub: Int {
+      after.hubs.has(hub) == (before.hubs.has(hub) and not closed.has(hub))
+    }
 }
 
 spec fn Swap.improves(self, from: Int, to: Int) -> Bool {
