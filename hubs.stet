@@ -78,3 +78,10 @@ pub fn place(problem: Problem, goal: Goal, max_swaps: Int? = none) -> Placement 
   proof rules.swaps_are_true(problem, goal, task, layout, placement)
   placement
 }
+
+// If the call without a limit makes no more swaps than the limit, both give the same placement.
+pub proof fn high_limit_changes_nothing(problem: Problem, goal: Goal, limit: Int) {
+  claim if place(problem, goal) returns full and full.swaps.size <= limit {
+    place(problem, goal, limit) == full
+  }
+}

@@ -3,7 +3,7 @@
 //
 // A forecast only proposes a swap. `try_swap` alone makes one, after measuring the result.
 
-part proofs/swaps
+part proofs/progress, proofs/swaps
 
 import ./forecast { Forecast, Spare }
 import ./layout { Choices, Layout, choices_are_nearest }
@@ -28,6 +28,7 @@ pub fn improve(task: Task, edit layout: Layout, max_swaps: Int? = none) -> List<
   claim task.goal is :most_in_range(_, _) or layout.hubs.size <= old layout.hubs.size
   claim descend_to(result, objective(task, layout))
   claim has_history(task, result, layout)
+  claim stops_at(task, old layout, max_swaps, result, layout)
 
   var swaps = List<Swap>(), probe = Probe(task.demand.size), resume_at = 0
   spec var layouts: [Layout] = [layout]
@@ -40,16 +41,16 @@ pub fn improve(task: Task, edit layout: Layout, max_swaps: Int? = none) -> List<
     invariant descend_to(swaps, objective(task, layout))
     invariant if max_swaps is some(limit) { swaps.size <= limit }
     invariant drops_came_first(task, swaps, layouts)
+
+    // So far, it has done just what a search without a limit would.
+    invariant has_made(task, old layout, swaps)
+    invariant progress(task, old layout, swaps.size) is some(now)
+      and identical(now.layout, layout)
+      and identical(now.probe, probe)
+      and now.resume_at == resume_at
     decreases objective(task, layout)
 
-    found = match task.goal {
-      :shortest_worst(_) => shorten_worst(task, edit layout, edit probe)
-      :shortest_total(_) => shorten_total(task, edit layout, edit probe, resume_at)
-      :cover_within(_) => lower_cost(task, edit layout, edit probe, resume_at)
-      :most_in_range(budget, _) => miss_less(task, edit layout, edit probe, budget, resume_at)
-    }
-
-    swap = found else return swaps
+    swap = next_swap(task, edit layout, edit probe, resume_at) else return swaps
     resume_at = swap.opened else resume_at
     swaps.push(swap)
     spec layouts = layouts + [layout]
@@ -60,6 +61,31 @@ pub fn improve(task: Task, edit layout: Layout, max_swaps: Int? = none) -> List<
   }
 
   swaps
+}
+
+// Makes a swap that helps, if it can find one. It doesn't know of any limit.
+fn next_swap(task: Task, edit layout: Layout, edit probe: Probe, resume_at: Int) -> Swap? {
+  proved require is_sound(task, layout), probe.is_ready(task.demand.size)
+  claim probe.is_ready(task.demand.size)
+  claim is_step(task, old layout, layout, result)
+  claim if result is some(swap) {
+    swap.improves(objective(task, old layout), objective(task, layout))
+  } else {
+    has_none_spare(task, layout)
+  }
+
+  claim if task.goal is :cover_within(_) and result?.opened is not none {
+    has_none_spare(task, old layout)
+  }
+
+  claim task.goal is :most_in_range(_, _) or layout.hubs.size <= old layout.hubs.size
+
+  match task.goal {
+    :shortest_worst(_) => shorten_worst(task, edit layout, edit probe)
+    :shortest_total(_) => shorten_total(task, edit layout, edit probe, resume_at)
+    :cover_within(_) => lower_cost(task, edit layout, edit probe, resume_at)
+    :most_in_range(budget, _) => miss_less(task, edit layout, edit probe, budget, resume_at)
+  }
 }
 
 // Covering drops spare hubs by swaps, so a search that's cut short may still have some. They close
@@ -75,6 +101,7 @@ fn finish_cover(
     descend_to(swaps, objective(task, layout))
   proved require drops_came_first(task, swaps, history.layouts)
   claim is_sound(task, layout) and has_none_spare(task, layout)
+  claim if has_none_spare(task, old layout) { identical(layout, old layout) and swaps == old swaps }
   claim swaps.size == old swaps.size and layout.hubs.size <= old layout.hubs.size
   claim descend_to(swaps, objective(task, layout)) and has_history(task, swaps, layout)
 
@@ -92,11 +119,16 @@ fn close_spare(task: Task, edit layout: Layout) -> List<Int> {
   proved require task.goal is :cover_within(_), task.allows(layout), task.serves_all(layout)
   claim task.allows(layout) and task.serves_all(layout) and has_none_spare(task, layout)
   claim only_closed(old layout, layout, result)
+  claim if has_none_spare(task, old layout) { identical(layout, old layout) and result.is_empty() }
 
   var closed = List<Int>()
   loop {
     invariant task.allows(layout) and task.serves_all(layout)
     invariant only_closed(old layout, layout, closed)
+    invariant if has_none_spare(task, old layout) {
+      identical(layout, old layout) and closed.is_empty()
+    }
+
     decreases layout.hubs.size
 
     forecast = Forecast(task, layout, task.goal.range())
