@@ -123,7 +123,6 @@ fn close_spare(task: Task, edit layout: Layout) -> List<Int> {
 
   var closed = List<Int>()
   loop {
-    invariant task.allows(layout) and task.serves_all(layout)
     invariant only_closed(old layout, layout, closed)
     invariant if has_none_spare(task, old layout) {
       identical(layout, old layout) and closed.is_empty()

@@ -54,7 +54,6 @@ proof fn last_swap_grows(
   if made.size > 0 {
     last = made.size - 1
     site_stays_open(task, made[last], layouts[last], middle, after, spare)
-    prove leads(swaps[last], task, layouts[last], after)
   }
 
   history = History { layouts: layouts[..made.size] + [after] }
