@@ -29,6 +29,10 @@ fn main() {
 
   plan = hubs.place(villages, :most_in_range(budget: 7, range: 3))
   Console.print("for {plan.cost}, build at {plan.new_sites()}, and miss only {plan.missed}")
+
+  rough = hubs.place(villages, :shortest_worst(1), max_swaps: 0)
+  polished = hubs.place(villages, :shortest_worst(1))
+  Console.print("the worst trip is {rough.objective} at first, and {polished.objective} in the end")
 }
 ```
 ```text
@@ -36,6 +40,7 @@ build at [4], for a total of 135
 0 serves [0, 1], and losing it adds 185
 4 serves [2, 3, 4], and losing it adds 745
 for 7, build at [1, 4], and miss only [2]
+the worst trip is 5 at first, and 4 in the end
 ```
 demo/main.stet is a longer example, with named places and all four goals.
 
@@ -55,7 +60,14 @@ demo/main.stet is a longer example, with named places and all four goals.
 
 When covering or on a budget, no new hub is spare, even a free one. So one swap may close several hubs.
 
-The search stops when no single swap helps, so the answer may not be the best possible. That matters most for the worst trip, since a move that only ties isn't made: on a road of 13 evenly spaced nodes, three hubs leave a worst trip of 3 where 2 is possible. `:shortest_total` sometimes gives a shorter worst trip, so try both. Covering and a budget don't try to shorten trips that are in range. A budget doesn't look for the cheapest way to miss as little, either, so if it has money to spare, try covering too.
+Without a limit on swaps, the search stops when no single swap helps, so the answer may not be the best possible. That matters most for the worst trip, since a move that only ties isn't made: on a road of 13 evenly spaced nodes, three hubs leave a worst trip of 3 where 2 is possible. `:shortest_total` sometimes gives a shorter worst trip, so try both. Covering and a budget don't try to shorten trips that are in range. A budget doesn't look for the cheapest way to miss as little, either, so if it has money to spare, try covering too.
+
+## A rough plan sooner
+`place(problem, goal, max_swaps: 10)` stops the search after 10 swaps, under any goal. Each entry in `swaps` counts as one, whatever it opens or closes, and a limit of 0 gives the first plan. You still get a whole placement, with true figures for the hubs that it has.
+
+If `swaps.size` is your limit, a helpful swap may be left. If the call without a limit makes no more swaps than your limit, you get exactly its placement.
+
+A rough covering plan has no spare hub either. Any that the search would have dropped next close as part of its last swap. With a limit of 0 they're left out of the first plan, which can then cost less than the `before` of a longer search's first swap.
 
 ## The placement
 | Field | What it holds |
@@ -74,7 +86,7 @@ The search stops when no single swap helps, so the answer may not be the best po
 
 **Look at `loss.extra_missed` and `loss.stranded` first.** Stranded users aren't counted in `extra_trip` or `worst_trip`, so both are 0 for the loss of the only hub.
 
-`place` fails with a `Refusal` for a node that doesn't exist, a negative number, a total length times total demand over 10^18, prices that aren't one for each node, or prices that add up to over 10^18. If the network is in pieces, and `count` is too few for those that have demand and a site, it fails with `:too_few_hubs(needed)`.
+`place` fails with a `Refusal` for a node that doesn't exist, a negative number (`:negative_swap_limit` for `max_swaps`), a total length times total demand over 10^18, prices that aren't one for each node, or prices that add up to over 10^18. If the network is in pieces, and `count` is too few for those that have demand and a site, it fails with `:too_few_hubs(needed)`.
 
 ## Speed
 Memory grows with the nodes and edges, since there's no table of distances. With a few hubs, time grows roughly as sites times nodes, divided by hubs, so fewer permitted sites make it quicker. Each new hub and each swap can also take a pass over the whole network, so thousands of new hubs are slow again. Existing hubs cost little. These times are from bench/main.stet, on one core, for a street grid with every node permitted.
@@ -89,12 +101,22 @@ Memory grows with the nodes and edges, since there's no table of distances. With
 
 A budget takes about as long as the other goals: on those 10,000 nodes, with money for 20 hubs, under 10 s for each range from 300 to 100,000 that was tried. A range so long that one hub reaches nearly everyone can take half a minute if the network is in pieces, as it does when covering. Prices that fall steadily across a network can make covering take thousands of small swaps.
 
+A limit on swaps saves their time, but not that of the first plan. On a road of 10,000 nodes, the shortest total with 10 hubs takes 8 s for its 5,456 swaps, and under 0.01 s with a limit of 10. On the grids above, a limit of 0 takes:
+
+| Nodes | Hubs | Shortest worst or total | Covering or a budget |
+|-:|-:|-|-|
+| 10,000 | About 20 | 0.01 s | About 1 s |
+| 100,000 | About 500 | 0.4 s | About 8 s |
+
+When covering or on a budget, a longer range makes the first plan slower. Covering also takes a pass over the network for each spare hub that it closes: with prices, 100,000 nodes and 23,000 hubs, a limit of 0 takes 4 s, against 10 s with none.
+
 ## What's proved
-The claims are in hubs.stet and src/rules.stet, and measure distance by routes along your own edges. They hold for every problem and goal.
+The claims are in hubs.stet and src/rules.stet, and measure distance by routes along your own edges. They hold for every problem, goal and limit on swaps.
 
 **Every call of `place` ends, and none panics or overflows.** That doesn't cover running out of memory, or how long a call takes.
 
 A refusal:
+- A negative limit on swaps is always refused as that. The next two points are about the other calls.
 - A bad problem is always refused, and the refusal names something that's really wrong with it.
 - A good problem is refused only with `:too_few_hubs(needed)`, which covering and a budget never give. `needed` is then more than `count`, that many new hubs can serve everyone who has demand and is in reach, and fewer can't.
 
@@ -108,26 +130,29 @@ A placement:
 - Each hub's `loss` is what would happen if everyone went to the nearest of the hubs that were left. Those with none in reach are in `stranded`, and in neither `extra_trip` nor `worst_trip`. `extra_missed` is the demand of those who have that hub in range, and no other.
 
 Its swaps:
+- There are never more than `max_swaps`. If the call without a limit makes no more than that, the call with it gives exactly the same placement.
 - Each swap opened and closed just the hubs that it lists, and the last one ends at the placement's hubs. Its `before` and `after` are the true objectives of the hubs that were open before and after it.
 - Before and after each swap, the existing hubs are open, the others are on permitted sites and within any budget, and everyone who has to be served is.
-- `after` is always less than `before`. That, that nobody who has to be served loses service, and that a swap keeps to the budget, hold because they're checked on each swap before it's accepted.
+- `after` is always less than `before`. That, that nobody who has to be served loses service, and that a swap keeps to the budget, hold because they're checked on each swap before it's accepted. Closing spare hubs at the limit is proved to keep them true.
 
 ## What's only tested
 The proofs say that an answer is allowed and truly described, and not that it's a good one. These are only tested:
-- that no helpful swap is left
+- that no helpful swap is left, unless the limit was reached
 - that a budget never misses more than the best single affordable site would
 - that the worst trip is at most three times the best possible
 - that you get fewer hubs than `count` only if no other site would shorten anyone's trip
 - that the first layout is farthest first or greedy, which a few examples check
 - that the shortest worst and total ignore prices, and that calls without prices choose as they did before there were any
+- that a search that's cut short makes all of its limit, by the swaps that the full search begins with, apart from the spare hubs that its last one takes in
 - that `new_sites()` is in order, with no repeats
 - how many swaps a call makes, and how long it takes
 
 | Test | Its problems | What it checks |
 |-|-|-|
-| tests/against_model.tests | Thousands, of up to 30 nodes, with and without prices | Every field against a brute-force model, `:too_few_hubs`, and the first four points above |
+| tests/against_model.tests | Thousands, of up to 30 nodes, with and without prices | Every field against a brute-force model, `:too_few_hubs`, and the first four points above. Each limit on swaps too, against the model and the full search |
+| tests/limit_cases.tests | Small ones, worked by hand, and a road of 10,000 nodes | Limits on swaps, and the spare hubs that close at one |
 | tests/budget_cases.tests | Small ones, worked by hand | Plans on a budget, covering with prices, and refusals |
 | tests/unpriced.tests | 220, without prices | That the sites and swaps are those recorded before there were prices |
 | tests/effort.tests | Towns and long roads, with very uneven demand. Also 200,000 nodes, with very many existing hubs or pieces | That the worst trip takes few swaps, and that the large calls end within a test's limit |
-| test/county.stet | 10,000 nodes in four pieces, with uneven lengths, demand and prices near their limits, about 200 sites, and existing hubs | For each goal, every field and each swap against a separate search, and that no helpful swap is left. Also `:too_few_hubs` |
+| test/county.stet | 10,000 nodes in four pieces, with uneven lengths, demand and prices near their limits, about 200 sites, and existing hubs | For each goal, every field and each swap against a separate search, and that no helpful swap is left. Also two limits that cut it short, and `:too_few_hubs` |
 | test/large.stet | A grid of 10,000 nodes, with every length and demand 1, and every node permitted | For each goal, every field and each swap against that search. It doesn't look for a helpful swap that's left |
