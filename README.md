@@ -115,25 +115,33 @@ The claims are in hubs.stet and src/rules.stet, and measure distance by routes a
 
 **Every call of `place` ends, and none panics or overflows.** That doesn't cover running out of memory, or how long a call takes.
 
+Some of the rules below speak of who *has to be served*:
+- For the shortest worst or total, it's each node that has demand, and is connected to a permitted site or an existing hub.
+- When covering, it's each node that has a permitted site or an existing hub in range, even a node with no demand.
+- On a budget, it's nobody.
+
 A refusal:
-- A negative limit on swaps is always refused as that. The next two points are about the other calls.
-- A bad problem is always refused, and the refusal names something that's really wrong with it.
-- A good problem is refused only with `:too_few_hubs(needed)`, which covering and a budget never give. `needed` is then more than `count`, that many new hubs can serve everyone who has demand and is in reach, and fewer can't.
+- A negative limit on swaps always fails with `:negative_swap_limit`.
+- Any other bad input, such as a node that doesn't exist, is always refused, and the refusal names something that's really wrong.
+- Good input is refused only with `:too_few_hubs(needed)`, and never when covering or on a budget. `needed` is then more than `count`, and is the fewest new hubs that can reach everyone who has to be served.
 
 A placement:
 - Each served node goes to its nearest hub, and its backup is the nearest of the others. Their distances are those of the shortest routes, and when covering are in range. A tie goes to the lower hub.
 - Every existing hub stays. New hubs are on permitted sites, and there are at most `count`. The hubs are listed once each, in order.
-- On a budget, the new hubs cost no more than it.
-- When covering or on a budget, no new hub is spare: losing it would strand a node, or miss more demand, respectively.
-- When covering, a node is unserved only if no permitted site or existing hub is in range. With the shortest worst or total, a node that has demand is unserved only if none is connected to it.
+- The new hubs never cost more than your budget.
+- When covering, losing any new hub would strand a node. On a budget, losing any would miss more demand. So none is spare.
+- Everyone who has to be served is. Any other node is unserved only if it's connected to none of the hubs, or when covering, has none in range.
 - `worst`, `total_trip`, `cost`, `missed`, `objective` and each hub's `users` and `demand` agree with the trips, the hubs and your prices. `unserved()` lists just the nodes without a trip, and `new_sites()` has just the new hubs.
-- Each hub's `loss` is what would happen if everyone went to the nearest of the hubs that were left. Those with none in reach are in `stranded`, and in neither `extra_trip` nor `worst_trip`. `extra_missed` is the demand of those who have that hub in range, and no other.
+- Each hub's `loss` is what would happen if everyone went to the nearest of the hubs that were left. Its users that have no backup are in `stranded`, and in neither `extra_trip` nor `worst_trip`. `extra_missed` is the demand of those who have that hub in range, and no other.
 
 Its swaps:
-- There are never more than `max_swaps`. If the call without a limit makes no more than that, the call with it gives exactly the same placement.
+- `swaps` never has more than `max_swaps` entries. That's no limit on how many hubs close, since one swap may close many.
+- If the call without a limit makes no more swaps than your limit, you get exactly its placement.
 - Each swap opened and closed just the hubs that it lists, and the last one ends at the placement's hubs. Its `before` and `after` are the true objectives of the hubs that were open before and after it.
 - Before and after each swap, the existing hubs are open, the others are on permitted sites and within any budget, and everyone who has to be served is.
-- `after` is always less than `before`. That, that nobody who has to be served loses service, and that a swap keeps to the budget, hold because they're checked on each swap before it's accepted. Closing spare hubs at the limit is proved to keep them true.
+- `after` is always less than `before`.
+
+The search checks three things before it accepts a swap: the objective falls, everyone who has to be served still is, and any budget is kept. The proof shows that no swap gets past those checks, and that closing spare hubs at the limit breaks none of them.
 
 ## What's only tested
 The proofs say that an answer is allowed and truly described, and not that it's a good one. These are only tested:
