@@ -92,3 +92,62 @@ pub fn lane(seed: Int, size: Int, gaps: Int) -> Problem {
 
   Problem { demand: List.filled_by(size, _ => 1 + rng.below(9)), edges }
 }
+
+// A square of streets, numbered row by row. Every length and demand is 1.
+pub fn grid(side: Int) -> Problem {
+  var edges = List<Edge>()
+  for node in 0..side * side {
+    if node % side > 0 { edges.push(Edge { from: node - 1, to: node, length: 1 }) }
+    if node >= side { edges.push(Edge { from: node - side, to: node, length: 1 }) }
+  }
+
+  Problem { demand: List.filled(side * side, 1), edges }
+}
+
+// The same problem, where only these nodes keep their demand.
+pub fn lived_in(take problem: Problem, is_home: fn(Int) -> Bool) -> Problem {
+  for node, edit amount in problem.demand {
+    if not is_home(node) { amount = 0 }
+  }
+
+  problem
+}
+
+// Adds another network's demand and edges, with no edge between the two. Its nodes come last.
+pub fn beside(take problem: Problem, other: Problem) -> Problem {
+  first = problem.demand.size
+  problem.demand += other.demand
+  for edge in other.edges {
+    problem.edges.push(Edge { ..edge, from: first + edge.from, to: first + edge.to })
+  }
+
+  problem
+}
+
+// Up to four lanes, grids and stray nodes, of which some are partly or wholly empty. A few of them
+// are joined, by edges of any length. Some have prices, existing hubs or few sites.
+pub fn patchwork(seed: Int) -> Problem {
+  var rng = random.new(u64(seed)), problem = Problem { demand: [], edges: [] }
+  for _ in 0..=rng.below(4) {
+    patch = match rng.below(3) {
+      0 => lane(rng.below(1000), 2 + rng.below(25), gaps: 0)
+      1 => grid(2 + rng.below(4))
+      else => Problem { demand: [1 + rng.below(99)], edges: [] }
+    }
+
+    empty = rng.below(2) * rng.below(2 * patch.demand.size)
+    problem = beside(problem, lived_in(patch, node => node >= empty))
+  }
+
+  size = problem.demand.size
+  for _ in 0..rng.below(3) {
+    problem.edges.push(Edge { from: rng.below(size), to: rng.below(size), length: rng.below(30) })
+  }
+
+  if rng.below(3) == 0 {
+    problem.sites = :only(List.filled_by(size, _ => rng.below(size)))
+  }
+
+  problem.existing = List.filled_by(max(rng.below(5) - 2, 0), _ => rng.below(size))
+  if rng.below(3) == 0 { problem } else { with_prices(problem, seed) }
+}
