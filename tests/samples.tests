@@ -132,7 +132,7 @@ pub fn patchwork(seed: Int) -> Problem {
     patch = match rng.below(3) {
       0 => lane(rng.below(1000), 2 + rng.below(25), gaps: 0)
       1 => grid(2 + rng.below(4))
-      else => Problem { demand: [1 + rng.below(99)], edges: [] }
+      else => strays([1 + rng.below(99)])
     }
 
     empty = rng.below(2) * rng.below(2 * patch.demand.size)
@@ -151,3 +151,30 @@ pub fn patchwork(seed: Int) -> Problem {
   problem.existing = List.filled_by(max(rng.below(5) - 2, 0), _ => rng.below(size))
   if rng.below(3) == 0 { problem } else { with_prices(problem, seed) }
 }
+
+// The same network with drawn prices from 1 to 99, and each length and demand 1 to 9 times as much.
+pub fn uneven(take problem: Problem, seed: Int) -> Problem {
+  var rng = random.new(u64(seed))
+  for edit edge in problem.edges { edge.length *= 1 + rng.below(9) }
+  for edit amount in problem.demand { amount *= 1 + rng.below(9) }
+  Problem { ..problem, prices: List.filled_by(problem.demand.size, _ => 1 + rng.below(99)) }
+}
+
+// The same problem, with its nodes numbered in a drawn order.
+pub fn shuffled(problem: Problem, seed: Int) -> Problem {
+  var rng = random.new(u64(seed)), was = List.filled_by(problem.demand.size, node => node)
+  rng.shuffle(edit was)
+  var now = List.filled(was.size, 0)
+  for node, earlier in was { now[earlier] = node }
+
+  Problem {
+    demand: was.map(node => problem.demand[node]),
+    edges: problem.edges.map(edge => Edge { ..edge, from: now[edge.from], to: now[edge.to] }),
+    sites: if problem.sites is :only(sites) { :only(sites.map(site => now[site])) } else { :anywhere },
+    existing: problem.existing.map(hub => now[hub]),
+    prices: problem.prices.map(prices => was.map(node => prices[node])),
+  }
+}
+
+// Nodes that have no edges.
+pub fn strays(demand: List<Int>) -> Problem { Problem { demand, edges: [] } }
