@@ -40,6 +40,25 @@ pub fn cost(task: Task, layout: Layout) -> Int {
   total
 }
 
+// The new hubs in one piece: whether it has any, and the prices of the dearest two.
+pub data Stock { has_any: Bool = false, dearest: Int = 0, next_dearest: Int = 0 }
+
+pub fn stock_by_piece(task: Task, layout: Layout) -> List<Stock> {
+  proved require task.allows(layout)
+  claim result.size == task.pieces.count
+
+  var stocks = List.filled(task.pieces.count, Stock {})
+  for hub in layout.hubs {
+    if task.existing.has(hub) { continue }
+    edit stock = stocks[task.piece_of(hub)]
+    stock.has_any = true
+    stock.next_dearest = max(stock.next_dearest, min(stock.dearest, task.prices[hub]))
+    stock.dearest = max(stock.dearest, task.prices[hub])
+  }
+
+  stocks
+}
+
 // The nodes that have demand and no hub in range, in order.
 pub fn missed_nodes(task: Task, layout: Layout) -> List<Int> {
   proved require layout.is_settled(task.network)

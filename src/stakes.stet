@@ -13,7 +13,7 @@ pub type Stakes {
   money_left: Int,
   // For each node, the stake of the hub that's there.
   demand: List<Int>,
-  // The new hubs, least stake first.
+  // The new hubs that cost more than any with less at stake, so both rise along the list.
   ranked: List<Int>,
 }
 
@@ -33,8 +33,30 @@ pub fn Stakes.new(task: Task, layout: Layout, budget: Int) -> Stakes {
   }
 
   added = layout.hubs.keys().filter(hub => not task.existing.has(hub))
-  ranked = added.map(hub => (demand[hub], hub)).sorted().map(((_, hub)) => hub)
+  var ranked = List<Int>(), highest = 0
+  for (_, hub) in added.map(hub => (demand[hub], hub)).sorted() {
+    if task.prices[hub] <= highest { continue }
+    highest = task.prices[hub]
+    ranked.push(hub)
+  }
+
   Stakes { money_left: budget - cost(task, layout), demand, ranked }
+}
+
+// Of the hubs whose closing would make up a shortfall, the one with the least stake.
+fn Stakes.least_for(self, task: Task, shortfall: Int) -> Int? {
+  proved require every hub in @ranked { 0 <= hub < task.prices.size }
+  claim if result is some(hub) { @ranked.has(hub) }
+
+  @ranked.get(@ranked.partition_point(hub => task.prices[hub] < shortfall))
+}
+
+// Whether a site is worth a search. If it isn't, `hubs_to_close` would find no swap for it.
+pub fn Stakes.may_help(self, task: Task, site: Int) -> Bool {
+  proved require task.sites.has(site), @money_left >= -max_cost
+  proved require every hub in @ranked { 0 <= hub < task.prices.size }
+
+  task.prices[site] <= @money_left or @least_for(task, task.prices[site] - @money_left) is not none
 }
 
 // The hubs to close so that opening a site is affordable and misses less: no hub if the money left
@@ -60,7 +82,7 @@ pub fn Stakes.hubs_to_close(
 
   // Of the hubs whose users the site doesn't reach, only the one with the least stake can be best.
   shortfall = task.prices[site] - @money_left
-  least = try @ranked.first_where(hub => task.prices[hub] >= shortfall)
+  least = try @least_for(task, shortfall)
   var losses = Map.of_pairs([(least, @demand[least])])
   spec nodes = catchment.map(visit => visit.node)
   for at, visit in catchment {

@@ -32,7 +32,7 @@ test "a site's swap is its best one, and is proposed just when it would help" {
 
       expect proposed.map(option => model.objective(goal, option))
         == helpful.map(option => model.objective(goal, option)).min()
-      if proposed is some(option) { expect helpful.has(option) }
+      if proposed is some(option) { expect helpful.has(option) and stakes.may_help(task, site) }
     }
   }
 }

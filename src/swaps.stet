@@ -7,7 +7,7 @@ part proofs/progress, proofs/swaps
 
 import ./forecast { Forecast, Spare }
 import ./layout { Choices, Layout, choices_are_nearest }
-import ./measures { cost, is_score, missed_demand, objective, worst_served }
+import ./measures { Stock, cost, is_score, missed_demand, objective, stock_by_piece, worst_served }
 import ./needs {
   close_idle, has_none_idle, has_none_spare, is_spare, none_can_close, spare_can_close,
 }
@@ -155,13 +155,20 @@ fn shorten_total(task: Task, edit layout: Layout, edit probe: Probe, resume_at: 
   }
 
   forecast = Forecast(task, layout, task.goal.range())
+  stocks = stock_by_piece(task, layout)
   for site in vacant_sites(task, layout, resume_at) {
+    if not could_get_hub(forecast, stocks[task.piece_of(site)]) { continue }
     spare = cheapest(spares_with(task, layout, forecast, edit probe, site)) else continue
     if spare.change >= 0 { continue }
     if try_swap(task, edit layout, site, [spare.hub]) is some(swap) { return swap }
   }
 
   none
+}
+
+// Whether a new hub could move to a site in a piece. One that's needed can't leave its own.
+fn could_get_hub(forecast: Forecast, stock: Stock) -> Bool {
+  stock.has_any or not forecast.unneeded.is_empty()
 }
 
 // A swap that would shorten the worst trip. `longest` is the longest trip that it would leave among
@@ -198,6 +205,9 @@ fn offers_for_worst(task: Task, layout: Layout, edit probe: Probe) -> List<Offer
   users = users_by_node(layout.choices.map(choices => choices.nearest))
   range = worst.distance - 1
   forecast = Forecast(task, layout, range)
+  if not could_get_hub(forecast, stock_by_piece(task, layout)[task.piece_of(worst.node)]) {
+    return []
+  }
 
   // Only a site that's in range of the worst-served node can help.
   probe.visit_around(task.network, worst.node, range)
@@ -254,9 +264,13 @@ fn lower_cost(task: Task, edit layout: Layout, edit probe: Probe, resume_at: Int
   forecast = Forecast(task, layout, task.goal.range())
   if hub_to_drop(task, forecast) is some(hub) { return try_swap(task, edit layout, none, [hub]) }
 
+  stocks = stock_by_piece(task, layout)
   for site in vacant_sites(task, layout, resume_at) {
     invariant identical(layout, old layout)
 
+    // Every hub is needed, so a site can only replace those in its own piece.
+    stock = stocks[task.piece_of(site)]
+    if task.prices[site] - stock.dearest >= stock.next_dearest { continue }
     hubs = spares_with(task, layout, forecast, edit probe, site).map(spare => spare.hub)
     if replace_hubs(task, edit layout, site, hubs) is some(swap) { return swap }
   }
@@ -312,6 +326,7 @@ fn miss_less(
   if missed_demand(task, layout) == 0 { return none }
   stakes = Stakes(task, layout, budget)
   for site in vacant_sites(task, layout, resume_at) {
+    if not stakes.may_help(task, site) { continue }
     probe.visit_catchment(task.network, layout, site, task.goal.target())
     closed = stakes.hubs_to_close(task, layout, site, probe.visits) else continue
     if try_swap(task, edit layout, site, closed) is some(swap) { return swap }

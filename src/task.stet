@@ -4,6 +4,7 @@ part proofs/task
 
 import ./layout { Layout, Trip, choices_are_nearest }
 import ./network { Network }
+import ./pieces { Pieces }
 import ./problem { Goal, Problem, Refusal, max_cost, max_travel }
 import ./routes { has_route }
 
@@ -18,8 +19,11 @@ pub type Task {
   pub readonly sites: List<Int>,
   // A node's trip if every site were open. It's none for a node that needn't or can't be served.
   pub readonly ideal: List<Trip?>,
+  // The pieces for the goal's range.
+  pub readonly pieces: Pieces,
 }
   claim @network.links.size == @demand.size and @ideal.size == @demand.size
+  claim @pieces.numbers.size == @demand.size
   claim every site in @sites { not @existing.has(site) }
   claim every site in @sites { 0 <= site < @demand.size }
   claim every hub in @existing { 0 <= hub < @demand.size }
@@ -64,7 +68,9 @@ pub fn Task.new(problem: Problem, goal: Goal) -> Task fails Refusal {
     if is_wanted { within(all_open.choices[node].nearest, goal.range()) } else { none }
   })
 
-  Task { goal, network, demand: problem.demand, existing, prices: prices_of(problem), sites, ideal }
+  prices = prices_of(problem)
+  pieces = Pieces(network, goal.target())
+  Task { goal, network, demand: problem.demand, existing, prices, sites, ideal, pieces }
 }
 
 fn prices_of(problem: Problem) -> List<Int> {
@@ -100,6 +106,13 @@ pub fn Task.must_serve(self, node: Int) -> Bool {
   require 0 <= node < @ideal.size
 
   @ideal[node] is not none
+}
+
+pub fn Task.piece_of(self, node: Int) -> Int {
+  require 0 <= node < @demand.size
+  claim 0 <= result < @pieces.count
+
+  @pieces.numbers[node]
 }
 
 // The trip that a node makes, or none if it's unserved.

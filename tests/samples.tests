@@ -170,7 +170,11 @@ pub fn shuffled(problem: Problem, seed: Int) -> Problem {
   Problem {
     demand: was.map(node => problem.demand[node]),
     edges: problem.edges.map(edge => Edge { ..edge, from: now[edge.from], to: now[edge.to] }),
-    sites: if problem.sites is :only(sites) { :only(sites.map(site => now[site])) } else { :anywhere },
+    sites: if problem.sites is :only(sites) {
+      :only(sites.map(site => now[site]))
+    } else {
+      :anywhere
+    },
     existing: problem.existing.map(hub => now[hub]),
     prices: problem.prices.map(prices => was.map(node => prices[node])),
   }
