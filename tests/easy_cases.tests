@@ -1,8 +1,8 @@
 // Worked cases for calls that have little to work out. One that searched from every site of these
 // grids would go past the limit on a test's time.
 
-import hubs { Goal, Problem, place }
-import ./samples { grid, road }
+import hubs { Edge, Goal, Problem, Swap, Worst, place }
+import ./samples { beside, grid, lived_in, road }
 
 const side = 316
 const middle = 50_086
@@ -29,4 +29,31 @@ test "a budget of 0 still opens a free site" {
 test "a count of 0 is still refused if it leaves someone out" {
   problem = Problem { ..road([1]), demand: [1, 1, 1], existing: [0] }
   expect place(problem, :shortest_total(0)) fails :too_few_hubs(1)
+}
+
+test "empty country around a town changes nothing" {
+  problem = lived_in(grid(side), node => node / side >= 216 and node % side >= 216)
+  placement = place(problem, :shortest_total(500))
+  expect placement.swaps.size == 335 and placement.objective == 20_753
+  expect placement.worst == Worst { node: 92_172, distance: 5 }
+
+  town = List.filled_by(side * side, node => node).filter(node => problem.demand[node] > 0)
+  expect placement == place(Problem { ..problem, sites: :only(town) }, :shortest_total(500))
+}
+
+test "a piece where nobody lives changes nothing" {
+  alone = road(List.filled(999, 1))
+  placement = place(beside(alone, lived_in(grid(100), _ => false)), :shortest_total(10))
+  expect placement.swaps.size == 372 and placement.objective == 25_001
+  expect placement.unserved() == List.filled_by(10_000, at => 1000 + at)
+
+  expected = place(alone, :shortest_total(10))
+  expect placement.hubs == expected.hubs and placement.swaps == expected.swaps
+}
+
+test "an empty junction can be the best site" {
+  edges = [1, 2, 3].map(to => Edge { from: 0, to, length: 1 })
+  placement = place(Problem { demand: [0, 1, 1, 1], edges }, :shortest_total(1))
+  expect placement.new_sites() == [0]
+  expect placement.swaps == [Swap { opened: 0, closed: [1], before: 4, after: 3 }]
 }
