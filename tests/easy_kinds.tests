@@ -4,7 +4,7 @@
 
 import hubs { Goal, Problem, place }
 import random
-import ./samples { beside, grid, shuffled, strays, uneven }
+import ./samples { beside, grid, lane, lived_in, shuffled, strays, uneven }
 
 const side = 200
 
@@ -51,4 +51,34 @@ test "money that buys no more of the grid leaves nothing to work out" {
 
   placement = place(shuffled(problem, seed), :most_in_range(budget: 10, range: side))
   expect placement.cost <= 2 and placement.swaps.is_empty()
+}
+
+// A town of 30 by 30, somewhere in a grid that's otherwise empty. Hubs are permitted in the town,
+// and up to `margin` blocks from it.
+fn town_in_country(seed: Int, margin: Int) -> Problem {
+  var rng = random.new(u64(seed))
+  (top, left) = (rng.below(side - 30), rng.below(side - 30))
+  blocks_away = List.filled_by(side * side, node => {
+    (row, column) = (node / side - top, node % side - left)
+    max(max(-row, row - 29), max(-column, column - 29))
+  })
+
+  sites = List.filled_by(side * side, node => node).filter(node => blocks_away[node] <= margin)
+  Problem { ..lived_in(grid(side), node => blocks_away[node] <= 0), sites: :only(sites) }
+}
+
+test "empty country gives the plan that a trimmed map does" {
+  goal: Goal = each(:shortest_worst(60), :shortest_total(60))
+  seed = any_seed()
+  whole = uneven(town_in_country(seed, margin: side), seed)
+  trimmed = uneven(town_in_country(seed, margin: 10), seed)
+  expect place(shuffled(whole, seed), goal) == place(shuffled(trimmed, seed), goal)
+}
+
+test "a piece where nobody lives gives the plan that's made without it" {
+  goal: Goal = each(:shortest_worst(10), :shortest_total(10))
+  seed = any_seed()
+  problem = uneven(beside(lane(seed, 500, gaps: 0), lived_in(grid(side), _ => false)), seed)
+  trimmed = Problem { ..problem, sites: :only(List.filled_by(500, node => node)) }
+  expect place(shuffled(problem, seed), goal) == place(shuffled(trimmed, seed), goal)
 }
