@@ -13,6 +13,7 @@ import ./needs {
 }
 import ./probe { Probe }
 import ./problem { Goal, max_cost }
+import ./prospects { Prospects }
 import ./stakes { Stakes }
 import ./task { Task, fewer_cost_no_more, opening_adds_its_price }
 import ./usage { users_by_node }
@@ -31,6 +32,7 @@ pub fn improve(task: Task, edit layout: Layout, max_swaps: Int? = none) -> List<
   claim stops_at(task, old layout, max_swaps, result, layout)
 
   var swaps = List<Swap>(), probe = Probe(task.demand.size), resume_at = 0
+  var prospects = Prospects(task.demand.size)
   spec var layouts: [Layout] = [layout]
   while max_swaps != swaps.size {
     // The layout keeps the rules after every swap, and not just after the last.
@@ -47,10 +49,11 @@ pub fn improve(task: Task, edit layout: Layout, max_swaps: Int? = none) -> List<
     invariant progress(task, old layout, swaps.size) is some(now)
       and identical(now.layout, layout)
       and identical(now.probe, probe)
+      and identical(now.prospects, prospects)
       and now.resume_at == resume_at
     decreases objective(task, layout)
 
-    swap = next_swap(task, edit layout, edit probe, resume_at) else return swaps
+    swap = next_swap(task, edit layout, edit probe, edit prospects, resume_at) else return swaps
     resume_at = swap.opened else resume_at
     swaps.push(swap)
     spec layouts = layouts + [layout]
@@ -64,9 +67,16 @@ pub fn improve(task: Task, edit layout: Layout, max_swaps: Int? = none) -> List<
 }
 
 // Makes a swap that helps, if it can find one. It doesn't know of any limit.
-fn next_swap(task: Task, edit layout: Layout, edit probe: Probe, resume_at: Int) -> Swap? {
+fn next_swap(
+  task: Task,
+  edit layout: Layout,
+  edit probe: Probe,
+  edit prospects: Prospects,
+  resume_at: Int,
+) -> Swap? {
   proved require is_sound(task, layout), probe.is_ready(task.demand.size)
-  claim probe.is_ready(task.demand.size)
+  proved require prospects.are_for(task.demand.size)
+  claim probe.is_ready(task.demand.size) and prospects.are_for(task.demand.size)
   claim is_step(task, old layout, layout, result)
   claim if result is some(swap) {
     swap.improves(objective(task, old layout), objective(task, layout))
@@ -82,7 +92,10 @@ fn next_swap(task: Task, edit layout: Layout, edit probe: Probe, resume_at: Int)
 
   match task.goal {
     :shortest_worst(_) => shorten_worst(task, edit layout, edit probe)
-    :shortest_total(_) => shorten_total(task, edit layout, edit probe, resume_at)
+    :shortest_total(_) => {
+      prospects.update(task, layout)
+      shorten_total(task, edit layout, edit probe, prospects, resume_at)
+    }
     :cover_within(_) => lower_cost(task, edit layout, edit probe, resume_at)
     :most_in_range(budget, _) => miss_less(task, edit layout, edit probe, budget, resume_at)
   }
@@ -146,8 +159,15 @@ fn hub_to_drop(task: Task, forecast: Forecast) -> Int? {
   forecast.unneeded.min_by(spare => (-task.prices[spare.hub], spare.change))?.hub
 }
 
-fn shorten_total(task: Task, edit layout: Layout, edit probe: Probe, resume_at: Int) -> Swap? {
+fn shorten_total(
+  task: Task,
+  edit layout: Layout,
+  edit probe: Probe,
+  prospects: Prospects,
+  resume_at: Int,
+) -> Swap? {
   proved require task.allows(layout), task.serves_all(layout), probe.is_ready(task.demand.size)
+  proved require prospects.are_for(task.demand.size)
   claim probe.is_ready(task.demand.size)
   claim is_step(task, old layout, layout, result)
   claim if result is some(swap) {
@@ -157,6 +177,7 @@ fn shorten_total(task: Task, edit layout: Layout, edit probe: Probe, resume_at: 
   forecast = Forecast(task, layout, task.goal.range())
   stocks = stock_by_piece(task, layout)
   for site in vacant_sites(task, layout, resume_at) {
+    if not prospects.may_help(site) { continue }
     if not could_get_hub(forecast, stocks[task.piece_of(site)]) { continue }
     spare = cheapest(spares_with(task, layout, forecast, edit probe, site)) else continue
     if spare.change >= 0 { continue }

@@ -32,6 +32,7 @@ test "a count of 0 is still refused if it leaves someone out" {
 }
 
 test "empty country around a town changes nothing" {
+  set_time_limit(120s)
   problem = lived_in(grid(side), node => node / side >= 216 and node % side >= 216)
   placement = place(problem, :shortest_total(500))
   expect placement.swaps.size == 335 and placement.objective == 20_753

@@ -4,25 +4,38 @@
 part of swaps
 
 // All that the search carries from one step to the next, and the swap that its last step made.
-data Progress { layout: Layout, probe: Probe, resume_at: Int, swap: Swap? }
+data Progress { layout: Layout, probe: Probe, prospects: Prospects, resume_at: Int, swap: Swap? }
 
 // This and `advanced` return optionals, which a proof takes to be none if a call doesn't return.
 fn started(task: Task, first: Layout) -> Progress? {
-  Progress { layout: first, probe: Probe(task.demand.size), resume_at: 0, swap: none }
+  size = task.demand.size
+  Progress {
+    layout: first,
+    probe: Probe(size),
+    prospects: Prospects(size),
+    resume_at: 0,
+    swap: none,
+  }
 }
 
 fn advanced(task: Task, from: Progress) -> Progress? {
-  proved require is_sound(task, from.layout), from.probe.is_ready(task.demand.size)
+  proved require can_advance(task, from)
 
-  var layout = copy from.layout, probe = copy from.probe
-  swap = next_swap(task, edit layout, edit probe, from.resume_at)
-  Progress { layout, probe, resume_at: swap?.opened else from.resume_at, swap }
+  var layout = copy from.layout, probe = copy from.probe, prospects = copy from.prospects
+  swap = next_swap(task, edit layout, edit probe, edit prospects, from.resume_at)
+  Progress { layout, probe, prospects, resume_at: swap?.opened else from.resume_at, swap }
+}
+
+spec fn can_advance(task: Task, from: Progress) -> Bool {
+  is_sound(task, from.layout)
+    and from.probe.is_ready(task.demand.size)
+    and from.prospects.are_for(task.demand.size)
 }
 
 spec fn progress(task: Task, first: Layout, steps: Int) -> Progress? {
   if steps <= 0 { return started(task, first) }
   from = try progress(task, first, steps - 1)
-  if not (is_sound(task, from.layout) and from.probe.is_ready(task.demand.size)) { return none }
+  if not can_advance(task, from) { return none }
   advanced(task, from)
 }
 
