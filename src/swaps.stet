@@ -176,10 +176,11 @@ fn shorten_total(
 
   forecast = Forecast(task, layout, task.goal.range())
   stocks = stock_by_piece(task, layout)
-  for site in vacant_sites(task, layout, resume_at) {
-    if not prospects.may_help(site) { continue }
+  for site in sites_from(task, resume_at) {
+    if not prospects.may_help(site) or layout.hubs.has(site) { continue }
     if not could_get_hub(forecast, stocks[task.piece_of(site)]) { continue }
-    spare = cheapest(spares_with(task, layout, forecast, edit probe, site)) else continue
+    probe.visit_catchment_within(task.network, layout, site, prospects.limits())
+    spare = cheapest(forecast.spares(task, layout, probe.visits)) else continue
     if spare.change >= 0 { continue }
     if try_swap(task, edit layout, site, [spare.hub]) is some(swap) { return swap }
   }
@@ -356,13 +357,19 @@ fn miss_less(
   none
 }
 
-// The sites that have no hub, from `first` on and then round again. Starting over after each swap
-// would keep trying the sites that have just failed.
+// The sites from `first` on and then round again. Starting over after each swap would keep trying
+// the sites that have just failed.
+fn sites_from(task: Task, first: Int) -> List<Int> {
+  claim every site in result { task.sites.has(site) }
+
+  at = task.sites.partition_point(site => site < first)
+  task.sites[at..] + task.sites[..at]
+}
+
 fn vacant_sites(task: Task, layout: Layout, first: Int) -> List<Int> {
   claim every site in result { is_vacant(task, layout, site) }
 
-  vacant = task.sites.filter(site => not layout.hubs.has(site))
-  vacant.filter(site => site >= first) + vacant.filter(site => site < first)
+  sites_from(task, first).filter(site => not layout.hubs.has(site))
 }
 
 // The new hubs that are worth closing if this site opened.
