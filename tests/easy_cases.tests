@@ -58,3 +58,16 @@ test "an empty junction can be the best site" {
   expect placement.new_sites() == [0]
   expect placement.swaps == [Swap { opened: 0, closed: [1], before: 4, after: 3 }]
 }
+
+fn any_limit() -> Int? { each(none, 0) }
+
+test "covering with a generous range opens one hub" {
+  placement = place(grid(side), :cover_within(1000), any_limit())
+  expect placement.new_sites() == [0] and placement.cost == 1 and placement.swaps.is_empty()
+}
+
+test "covering with a generous range opens the cheapest site" {
+  prices = List.filled_by(side * side, node => if node == middle { 2 } else { 5 })
+  placement = place(Problem { ..grid(side), prices }, :cover_within(1000), any_limit())
+  expect placement.new_sites() == [middle] and placement.cost == 2 and placement.swaps.is_empty()
+}
