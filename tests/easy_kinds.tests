@@ -2,7 +2,7 @@
 // nodes in any order. A search across one of these grids from each of its sites would take minutes,
 // and go past the limit on a test's time.
 
-import hubs { Goal, Problem, place }
+import hubs { Edge, Goal, Placement, Problem, place }
 import random
 import ./samples { beside, grid, lane, lived_in, shuffled, strays, uneven }
 
@@ -81,4 +81,29 @@ test "a piece where nobody lives gives the plan that's made without it" {
   problem = uneven(beside(lane(seed, 500, gaps: 0), lived_in(grid(side), _ => false)), seed)
   trimmed = Problem { ..problem, sites: :only(List.filled_by(500, node => node)) }
   expect place(shuffled(problem, seed), goal) == place(shuffled(trimmed, seed), goal)
+}
+
+// One grid, or two that have no edge between them, or one that's out of range.
+fn any_land() -> Problem {
+  var land = beside(grid(side), grid(each(0, side / 2)))
+  if land.demand.size > side * side and each(false, true) {
+    land.edges.push(Edge { from: 0, to: side * side, length: generous + 1 })
+  }
+
+  land
+}
+
+// Whether each new hub is the cheapest among its own users, and the lowest of those that tie.
+fn has_cheapest_sites(problem: Problem, placement: Placement) -> Bool {
+  prices = problem.prices else panic("the problem has prices")
+  placement.hubs.all(hub => hub.users.min_by(user => prices[user]) == hub.node)
+}
+
+test "a range that any site meets is covered from the cheapest in each piece" {
+  seed = any_seed()
+  problem = shuffled(uneven(any_land(), seed), seed)
+  placement = place(problem, :cover_within(generous))
+  expect has_cheapest_sites(problem, placement)
+  expect placement.hubs.size == 1 + Int(problem.demand.size > side * side)
+  expect placement.unserved().is_empty() and placement.swaps.is_empty()
 }
