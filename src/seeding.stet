@@ -88,15 +88,22 @@ pub fn greedy_cover(task: Task) -> Layout {
   claim task.allows(result) and task.serves_all(result) and has_none_idle(task, result)
 
   var layout = Layout(task.network, task.existing.keys()), probe = Probe(task.demand.size)
-  hopes = task.sites.map(site => Bid { site, price: task.prices[site], gain: Int.max_value() })
+  var waiting = waiting_by_piece(task, layout)
+  hopes = task.sites.map(site => Bid {
+    site,
+    price: task.prices[site],
+    gain: waiting[task.piece_of(site)],
+  })
+
   var bids = Heap.of(hopes, is_better)
   proof choices_are_nearest(layout, task.network)
   while not task.is_met_by(layout) {
     invariant task.allows(layout) and probe.is_ready(task.demand.size)
     invariant are_bids(task, bids.items()) and have_bid(task, layout, bids.items(), none)
+    invariant are_counts(task, waiting)
     decreases bids.size
 
-    site = best_bidder(task, layout, edit bids, edit probe)
+    site = best_bidder(task, layout, edit bids, edit waiting, edit probe)
     layout.open(task.network, site)
     proof choices_are_nearest(layout, task.network)
   }
@@ -105,11 +112,34 @@ pub fn greedy_cover(task: Task) -> Layout {
   layout
 }
 
-// Counts the best bid again until one turns out to be current, and removes that one.
-fn best_bidder(task: Task, layout: Layout, edit bids: Heap<Bid>, edit probe: Probe) -> Int {
+fn waiting_by_piece(task: Task, layout: Layout) -> List<Int> {
+  proved require layout.choices.size == task.demand.size
+  claim are_counts(task, result)
+
+  var waiting = List.filled(task.pieces.count, 0)
+  for node in 0..task.demand.size {
+    invariant every count in waiting { 0 <= count <= node }
+
+    if task.is_waiting(layout, node) { waiting[task.piece_of(node)] += 1 }
+  }
+
+  waiting
+}
+
+// Counts the best bid again until one turns out to be current. It removes that one, and takes its
+// gain from the nodes that are waiting in its piece.
+fn best_bidder(
+  task: Task,
+  layout: Layout,
+  edit bids: Heap<Bid>,
+  edit waiting: [Int],
+  edit probe: Probe,
+) -> Int {
   proved require task.allows(layout), not task.serves_all(layout), probe.is_ready(task.demand.size)
   proved require are_bids(task, bids.items()), have_bid(task, layout, bids.items(), none)
+  proved require are_counts(task, waiting)
   claim task.sites.has(result) and probe.is_ready(task.demand.size) and bids.size < old bids.size
+  claim are_counts(task, waiting)
   claim are_bids(task, bids.items()) and have_bid(task, layout, bids.items(), result)
 
   loop {
@@ -117,9 +147,21 @@ fn best_bidder(task: Task, layout: Layout, edit bids: Heap<Bid>, edit probe: Pro
     decreases bids.items().sum(bid => bid.gain)
 
     bid = bids.pop(is_better) else panic("a waiting node has a site in range")
+
+    // No site can gain more than its piece has waiting, and that takes no search to see.
+    piece = task.piece_of(bid.site)
+    if bid.gain > waiting[piece] {
+      bids.push(Bid { ..bid, gain: waiting[piece] }, is_better)
+      continue
+    }
+
     probe.visit_catchment(task.network, layout, bid.site, task.goal.range())
     gain = probe.visits.count(visit => task.is_waiting(layout, visit.node))
-    if gain >= bid.gain { return bid.site }
+    if gain >= bid.gain {
+      waiting[piece] -= bid.gain
+      return bid.site
+    }
+
     if gain > 0 { bids.push(Bid { ..bid, gain }, is_better) }
   }
 }

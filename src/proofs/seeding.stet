@@ -27,7 +27,11 @@ proof fn first_in_its_piece(task: Task, before: Layout, after: Layout, site: Int
 }
 
 spec fn are_bids(task: Task, bids: [Bid]) -> Bool {
-  every bid in bids { task.sites.has(bid.site) and bid.gain > 0 }
+  every bid in bids { task.sites.has(bid.site) and bid.gain >= 0 }
+}
+
+spec fn are_counts(task: Task, waiting: [Int]) -> Bool {
+  waiting.size == task.pieces.count and every count in waiting { count >= 0 }
 }
 
 // The best site for each waiting node is still bidding, unless it has just won.
