@@ -2,7 +2,7 @@
 // grids would go past the limit on a test's time.
 
 import hubs { Edge, Goal, Problem, Swap, Worst, place }
-import ./samples { beside, grid, lived_in, road }
+import ./samples { beside, grid, lived_in, road, strays }
 
 const side = 316
 const middle = 50_086
@@ -70,4 +70,27 @@ test "covering with a generous range opens the cheapest site" {
   prices = List.filled_by(side * side, node => if node == middle { 2 } else { 5 })
   placement = place(Problem { ..grid(side), prices }, :cover_within(1000), any_limit())
   expect placement.new_sites() == [middle] and placement.cost == 2 and placement.swaps.is_empty()
+}
+
+const stray = side * side
+
+fn grid_and_stray() -> Problem { beside(grid(side), strays([1])) }
+
+test "a stray node that isn't permitted is just missed" {
+  problem = Problem { ..grid_and_stray(), sites: :only(List.filled_by(stray, node => node)) }
+  goal: Goal = each(:most_in_range(budget: 1, range: 1000), :cover_within(1000))
+  placement = place(problem, goal, any_limit())
+  expect placement.new_sites() == [0] and placement.swaps.is_empty() and placement.objective == 1
+  expect placement.missed == [stray] and placement.unserved() == [stray]
+}
+
+test "a stray node that's permitted is missed on a budget of 1" {
+  placement = place(grid_and_stray(), :most_in_range(budget: 1, range: 1000), any_limit())
+  expect placement.new_sites() == [0] and placement.missed == [stray]
+}
+
+test "a stray node that's permitted gets a hub if there's money for it" {
+  goal: Goal = each(:most_in_range(budget: 2, range: 1000), :cover_within(1000))
+  placement = place(grid_and_stray(), goal, any_limit())
+  expect placement.new_sites() == [0, stray] and placement.missed.is_empty()
 }
