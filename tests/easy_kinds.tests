@@ -43,10 +43,13 @@ test "new hubs that stray nodes need give the rest of the network nothing to wor
   expect placement.unserved().is_empty() and placement.swaps.is_empty()
 }
 
+fn marked_up(problem: Problem, extra: Int) -> Problem {
+  Problem { ..problem, prices: problem.prices.map(prices => prices.map(price => price + extra)) }
+}
+
 test "money that buys no more of the grid leaves nothing to work out" {
   seed = any_seed()
-  var problem = uneven(served_grid(seed), seed)
-  problem.prices = problem.prices.map(prices => prices.map(price => price + 10))
+  var problem = marked_up(uneven(served_grid(seed), seed), 10)
   if edit problem.prices is some(prices) { prices[0] = 2 }
 
   placement = place(shuffled(problem, seed), :most_in_range(budget: 10, range: side))
@@ -106,4 +109,33 @@ test "a range that any site meets is covered from the cheapest in each piece" {
   expect has_cheapest_sites(problem, placement)
   expect placement.hubs.size == 1 + Int(problem.demand.size > side * side)
   expect placement.unserved().is_empty() and placement.swaps.is_empty()
+}
+
+// A grid beside what no site of its own can reach: stray nodes, which may outweigh all of it or not
+// be permitted, or another grid, which may be empty.
+fn any_split_land() -> Problem {
+  match each(0..5) {
+    0 => beside(grid(side), strays([1, 1, 1]))
+    1 => beside(grid(side), strays([1, 1_000_000]))
+    2 => Problem {
+      ..beside(grid(side), strays([1_000_000])),
+      sites: :only(List.filled_by(side * side, node => node)),
+    }
+    3 => beside(grid(side), grid(side))
+    else => beside(lived_in(grid(side), _ => false), grid(side))
+  }
+}
+
+test "with a range that any site meets, a budget only has each piece's cheapest site to weigh" {
+  seed = any_seed()
+  problem = marked_up(shuffled(uneven(any_split_land(), seed), seed), 100)
+  cover = place(problem, :cover_within(generous))
+  expect has_cheapest_sites(problem, cover)
+
+  // The first of these pays for any one hub, and never for two.
+  trimmed = Problem { ..problem, sites: :only(cover.new_sites()) }
+  for budget in [200, 350, 1000] {
+    goal: Goal = :most_in_range(budget, generous)
+    expect place(problem, goal) == place(trimmed, goal)
+  }
 }
