@@ -84,6 +84,22 @@ pub fn missed_demand(task: Task, layout: Layout) -> Int {
   total_demand(task, missed_nodes(task, layout))
 }
 
+pub fn missed_by_piece(task: Task, layout: Layout) -> List<Int> {
+  proved require layout.is_settled(task.network)
+  claim result.size == task.pieces.count
+
+  proof choices_are_nearest(layout, task.network)
+  var missed = List.filled(task.pieces.count, 0)
+  for node, amount in task.demand {
+    invariant every total in missed { 0 <= total <= task.demand[..node].sum() }
+
+    prove task.demand[..node + 1].sum() <= task.demand.sum()
+    if not task.is_in_range(layout.choices[node].nearest) { missed[task.piece_of(node)] += amount }
+  }
+
+  missed
+}
+
 // The missed demand at the nodes that a probe visited.
 pub fn missed_among(task: Task, layout: Layout, visits: [Visit]) -> Int {
   proved require layout.choices.size == task.demand.size, are_visits_in(task.network, visits)

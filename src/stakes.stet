@@ -2,7 +2,7 @@
 // in range, so one search from a site prices its swap with every hub at once.
 
 import ./layout { Layout, choices_are_nearest }
-import ./measures { cost, demand_of, missed_among }
+import ./measures { Stock, cost, demand_of, missed_among, missed_by_piece, stock_by_piece }
 import ./needs { only_hub }
 import ./probe { Visit, are_visits_in }
 import ./problem { max_cost }
@@ -15,6 +15,9 @@ pub type Stakes {
   demand: List<Int>,
   // The new hubs that cost more than any with less at stake, so both rise along the list.
   ranked: List<Int>,
+  // For each piece, its missed demand and its new hubs.
+  missed: List<Int>,
+  stocks: List<Stock>,
 }
 
 pub fn Stakes.new(task: Task, layout: Layout, budget: Int) -> Stakes {
@@ -40,12 +43,14 @@ pub fn Stakes.new(task: Task, layout: Layout, budget: Int) -> Stakes {
     ranked.push(hub)
   }
 
-  Stakes { money_left: budget - cost(task, layout), demand, ranked }
+  missed = missed_by_piece(task, layout)
+  stocks = stock_by_piece(task, layout)
+  Stakes { money_left: budget - cost(task, layout), demand, ranked, missed, stocks }
 }
 
 // Of the hubs whose closing would make up a shortfall, the one with the least stake.
 fn Stakes.least_for(self, task: Task, shortfall: Int) -> Int? {
-  proved require every hub in @ranked { 0 <= hub < task.prices.size }
+  proved require @fit(task)
   claim if result is some(hub) { @ranked.has(hub) }
 
   @ranked.get(@ranked.partition_point(hub => task.prices[hub] < shortfall))
@@ -53,10 +58,16 @@ fn Stakes.least_for(self, task: Task, shortfall: Int) -> Int? {
 
 // Whether a site is worth a search. If it isn't, `hubs_to_close` would find no swap for it.
 pub fn Stakes.may_help(self, task: Task, site: Int) -> Bool {
-  proved require task.sites.has(site), @money_left >= -max_cost
-  proved require every hub in @ranked { 0 <= hub < task.prices.size }
+  proved require task.sites.has(site), @fit(task)
 
-  task.prices[site] <= @money_left or @least_for(task, task.prices[site] - @money_left) is not none
+  piece = task.piece_of(site)
+  if @missed[piece] == 0 { return false }
+  if task.prices[site] <= @money_left { return true }
+  shortfall = task.prices[site] - @money_left
+  if @stocks[piece].dearest >= shortfall { return true }
+
+  // Only a hub in another piece could pay for the site, and all of its stake would be lost.
+  @least_for(task, shortfall) is some(hub) and @demand[hub] < @missed[piece]
 }
 
 // The hubs to close so that opening a site is affordable and misses less: no hub if the money left
@@ -104,8 +115,14 @@ pub fn Stakes.hubs_to_close(
 }
 
 pub spec fn Stakes.are_about(self, task: Task, layout: Layout) -> Bool {
+  @fit(task) and every hub in @ranked { layout.hubs.has(hub) and not task.existing.has(hub) }
+}
+
+pub spec fn Stakes.fit(self, task: Task) -> Bool {
   @money_left >= -max_cost
     and @demand.size == task.demand.size
+    and @missed.size == task.pieces.count
+    and @stocks.size == task.pieces.count
     and (every stake in @demand { stake >= 0 })
-    and every hub in @ranked { layout.hubs.has(hub) and not task.existing.has(hub) }
+    and every hub in @ranked { 0 <= hub < task.demand.size }
 }

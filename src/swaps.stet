@@ -7,7 +7,7 @@ part proofs/progress, proofs/swaps
 
 import ./forecast { Forecast, Spare }
 import ./layout { Choices, Layout, choices_are_nearest }
-import ./measures { Stock, cost, is_score, missed_demand, objective, stock_by_piece, worst_served }
+import ./measures { Stock, cost, is_score, objective, stock_by_piece, worst_served }
 import ./needs {
   close_idle, has_none_idle, has_none_spare, is_spare, none_can_close, spare_can_close,
 }
@@ -345,7 +345,6 @@ fn miss_less(
     swap.improves(objective(task, old layout), objective(task, layout))
   }
 
-  if missed_demand(task, layout) == 0 { return none }
   stakes = Stakes(task, layout, budget)
   for site in vacant_sites(task, layout, resume_at) {
     if not stakes.may_help(task, site) { continue }
