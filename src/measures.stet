@@ -45,10 +45,12 @@ pub data Stock { has_any: Bool = false, dearest: Int = 0, next_dearest: Int = 0 
 
 pub fn stock_by_piece(task: Task, layout: Layout) -> List<Stock> {
   proved require task.allows(layout)
-  claim result.size == task.pieces.count
+  claim result.size == task.pieces.count and every stock in result { stock.dearest >= 0 }
 
   var stocks = List.filled(task.pieces.count, Stock {})
   for hub in layout.hubs {
+    invariant every stock in stocks { stock.dearest >= 0 }
+
     if task.existing.has(hub) { continue }
     edit stock = stocks[task.piece_of(hub)]
     stock.has_any = true

@@ -18,14 +18,21 @@ pub fn Pieces.new(network: Network, range: Int) -> Pieces {
   var numbers = List.filled(size, 0), count = 0
   var is_found = List.filled(size, false), stack = List<Int>()
   for start in 0..size {
+    invariant if count == 0 { start == 0 and not is_found.has(true) }
+    invariant every number in numbers { 0 <= number < max(count, 1) }
+
     if is_found[start] { continue }
     is_found[start] = true
     stack.push(start)
     while stack.pop() is some(node) {
+      invariant every number in numbers { 0 <= number <= count }
       decreases stack.size + is_found.count(found => not found)
 
       numbers[node] = count
+      spec work = stack.size + is_found.count(found => not found)
       for link in network.links[node] {
+        invariant stack.size + is_found.count(found => not found) == work
+
         if link.length > range or is_found[link.to] { continue }
         is_found[link.to] = true
         stack.push(link.to)

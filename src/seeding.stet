@@ -138,20 +138,26 @@ fn best_bidder(
   proved require task.allows(layout), not task.serves_all(layout), probe.is_ready(task.demand.size)
   proved require are_bids(task, bids.items()), have_bid(task, layout, bids.items(), none)
   proved require are_counts(task, waiting)
+  claim never panics
   claim task.sites.has(result) and probe.is_ready(task.demand.size) and bids.size < old bids.size
   claim are_counts(task, waiting)
   claim are_bids(task, bids.items()) and have_bid(task, layout, bids.items(), result)
 
   loop {
     invariant are_bids(task, bids.items()) and have_bid(task, layout, bids.items(), none)
+    invariant are_counts(task, waiting)
     decreases bids.items().sum(bid => bid.gain)
 
+    prove bids.size > 0
     bid = bids.pop(is_better) else panic("a waiting node has a site in range")
+    prove task.sites.has(bid.site) and bid.gain >= 0
 
     // No site can gain more than its piece has waiting, and that takes no search to see.
     piece = task.piece_of(bid.site)
     if bid.gain > waiting[piece] {
+      prove waiting[piece] >= 0 and are_bids(task, bids.items())
       bids.push(Bid { ..bid, gain: waiting[piece] }, is_better)
+      prove are_bids(task, bids.items())
       continue
     }
 

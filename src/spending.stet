@@ -58,6 +58,7 @@ fn spend(task: Task, edit layout: Layout, bids: [Bid], budget: Int, edit probe: 
   proved require task.goal is :most_in_range(_, _), task.allows(layout)
   proved require task.cost_of(layout.hubs) <= budget, probe.is_ready(task.demand.size)
   proved require every bid in bids { is_priced(task, bid) }
+  claim terminates
   claim task.allows(layout) and task.cost_of(layout.hubs) <= budget and has_none_idle(task, layout)
   claim probe.is_ready(task.demand.size)
 
@@ -69,6 +70,8 @@ fn spend(task: Task, edit layout: Layout, bids: [Bid], budget: Int, edit probe: 
     invariant every waiting in queue.items() { is_priced(task, waiting) }
     decreases queue.items().sum(waiting => waiting.gain)
 
+    prove is_priced(task, bid)
+    prove queue.items().sum(waiting => waiting.gain) >= 0
     piece = task.piece_of(bid.site)
     if bid.price > left or missed[piece] <= 0 { continue }
     gain = gain_at(task, layout, bid.site, edit probe)

@@ -38,6 +38,9 @@ pub fn Stakes.new(task: Task, layout: Layout, budget: Int) -> Stakes {
   added = layout.hubs.keys().filter(hub => not task.existing.has(hub))
   var ranked = List<Int>(), highest = 0
   for (_, hub) in added.map(hub => (demand[hub], hub)).sorted() {
+    invariant every kept in ranked { added.has(kept) }
+
+    prove added.has(hub)
     if task.prices[hub] <= highest { continue }
     highest = task.prices[hub]
     ranked.push(hub)
