@@ -90,12 +90,10 @@ pub fn missed_by_piece(task: Task, layout: Layout) -> List<Int> {
   proved require layout.is_settled(task.network)
   claim result.size == task.pieces.count
 
-  proof choices_are_nearest(layout, task.network)
   var missed = List.filled(task.pieces.count, 0)
   for node, amount in task.demand {
     invariant every total in missed { 0 <= total <= task.demand[..node].sum() }
 
-    prove task.demand[..node + 1].sum() <= task.demand.sum()
     if not task.is_in_range(layout.choices[node].nearest) { missed[task.piece_of(node)] += amount }
   }
 

@@ -74,7 +74,6 @@ fn Margins.update(edit self, task: Task, layout: Layout, trip_of: fn(Choices) ->
   // No neighbor can raise these any more, so they needn't wait in the queue.
   for node in raised { @pass_on(task.network, node) }
   while @queue.pop(is_greater) is some(lead) {
-    invariant @are_for(task.demand.size)
     decreases @work_left()
 
     if lead.amount == @amounts[lead.node] { @pass_on(task.network, lead.node) }

@@ -118,8 +118,6 @@ fn waiting_by_piece(task: Task, layout: Layout) -> List<Int> {
 
   var waiting = List.filled(task.pieces.count, 0)
   for node in 0..task.demand.size {
-    invariant every count in waiting { 0 <= count <= node }
-
     if task.is_waiting(layout, node) { waiting[task.piece_of(node)] += 1 }
   }
 

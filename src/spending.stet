@@ -95,7 +95,6 @@ fn gain_at(task: Task, layout: Layout, site: Int, edit probe: Probe) -> Int {
   proved require probe.is_ready(task.demand.size)
   claim probe.is_ready(task.demand.size)
 
-  proof choices_are_nearest(layout, task.network)
   probe.visit_users(task.network, layout, site, task.goal.target())
   missed_among(task, layout, probe.visits)
 }

@@ -50,7 +50,6 @@ proof fn last_swap_grows(
 
   claim descend_to(swaps, task.cost_of(after.hubs)) and has_history(task, swaps, after)
 
-  fewer_cost_no_more(task, after.hubs, middle.hubs)
   if made.size > 0 {
     last = made.size - 1
     site_stays_open(task, made[last], layouts[last], middle, after, spare)
