@@ -1,7 +1,7 @@
 # Notes
 
 ## Open questions
-- **May a rough covering plan keep a spare hub?** Covering drops a spare hub that has a price by a swap, so a search that just stopped at its limit would often break rule 10. The ticket on limiting swaps doesn't mention that rule, so I kept it: at the limit, the hubs that are spare still close (see the last rule below). Such a plan costs less than one that just stopped, and each hub that closes takes a pass over the network.
+None.
 
 ## Rules that must always hold
 1. Every served node is sent to its nearest hub, and its backup is the next nearest.

@@ -96,10 +96,29 @@ Memory grows with the nodes and edges, since there's no table of distances. With
 | 1,000 | 5 to 30 | Under 0.1 s |
 | 10,000 | About 20 | 1 to 4 s |
 | 10,000 | 1 to 7 | Up to 20 s |
-| 100,000 | 500 to 1,000 | Up to a minute, in 40 MB |
+| 100,000 | 500 to 1,000 | Up to a minute, in 50 MB |
 | 100,000 | 20,000 | Up to 3 minutes |
 
-A budget takes about as long as the other goals: on those 10,000 nodes, with money for 20 hubs, under 10 s for each range from 300 to 100,000 that was tried. A range so long that one hub reaches nearly everyone can take half a minute if the network is in pieces, as it does when covering. Prices that fall steadily across a network can make covering take thousands of small swaps.
+A budget takes about as long as the other goals: on those 10,000 nodes, with money for 20 hubs, under 10 s for each range from 300 to 100,000 that was tried. Prices that fall steadily across a network can make covering take thousands of small swaps.
+
+**A network that isn't a grid can take far longer than the table shows.** Join a road of 5,000 nodes, 100 apart, to a grid of 70 by 70, and the shortest total with 20 hubs takes about a minute, where a grid with as many nodes takes 1 to 4 s.
+
+**These calls still take minutes,** or longer, on 100,000 nodes that are all permitted:
+- A few new hubs, such as 1 to 20 for the shortest total, or 1 to 5 for the shortest worst.
+- Covering or a budget with a range that's long, but too short for most sites to reach their whole piece, such as 100 or 316 blocks on a grid of 316 by 316. A limit on swaps doesn't help, since the first plan is slow.
+- Tens of thousands of new hubs, as in the table.
+
+For the first two, permit fewer sites. With one node in 50 permitted, the shortest total with 20 hubs takes about 7 s, and covering within 100 about 13 s.
+
+**These are quick** on that many nodes, with uneven lengths, demand and prices too, and however the nodes are numbered:
+
+| Call | Time |
+|-|-|
+| Asking how things stand: a count of 0, a budget that buys no site, or a range that the existing hubs meet | Under 0.5 s |
+| Covering or a budget with a range so long that any site reaches its whole piece, even beside stray nodes or other pieces | Under 0.5 s |
+| The shortest total with 500 hubs, for a town of 10,000 nodes in empty country | 1 to 5 s |
+
+So for the shortest total you needn't trim empty country from a map, or a piece where nobody lives. An empty node still gets a hub where that helps.
 
 A limit on swaps saves their time, but not that of the first plan. On a road of 10,000 nodes, the shortest total with 10 hubs takes 8 s for its 5,456 swaps, and under 0.01 s with a limit of 10. On the grids above, a limit of 0 takes:
 
@@ -151,6 +170,7 @@ The proofs say that an answer is allowed and truly described, and not that it's 
 - that you get fewer hubs than `count` only if no other site would shorten anyone's trip
 - that the first layout is farthest first or greedy, which a few examples check
 - that the shortest worst and total ignore prices, and that calls without prices choose as they did before there were any
+- that no site is skipped, and no search from one is cut off, where that would change the answer
 - that a search that's cut short makes all of its limit, by the swaps that the full search begins with, apart from the spare hubs that its last one takes in
 - that `new_sites()` is in order, with no repeats
 - how many swaps a call makes, and how long it takes
@@ -161,6 +181,9 @@ The proofs say that an answer is allowed and truly described, and not that it's 
 | tests/limit_cases.tests | Small ones, worked by hand, and a road of 10,000 nodes | Limits on swaps, and the spare hubs that close at one |
 | tests/budget_cases.tests | Small ones, worked by hand | Plans on a budget, covering with prices, and refusals |
 | tests/unpriced.tests | 220, without prices | That the sites and swaps are those recorded before there were prices |
+| tests/recorded.tests | 400, with pieces, stray nodes and empty land | That under each goal, the whole placement or refusal is the one recorded from a search that tried every site |
+| tests/easy_cases.tests | Grids of up to 100,000 nodes, and small ones worked by hand | The answers to the quick calls above, and that each ends within a test's limit |
+| tests/easy_kinds.tests | Grids of 40,000 nodes or more, with drawn lengths, demand, prices and numbering | The same kinds of call, mostly against the plan for a trimmed map |
 | tests/effort.tests | Towns and long roads, with very uneven demand. Also 200,000 nodes, with very many existing hubs or pieces | That the worst trip takes few swaps, and that the large calls end within a test's limit |
 | test/county.stet | 10,000 nodes in four pieces, with uneven lengths, demand and prices near their limits, about 200 sites, and existing hubs | For each goal, every field and each swap against a separate search, and that no helpful swap is left. Also two limits that cut it short, and `:too_few_hubs` |
 | test/large.stet | A grid of 10,000 nodes, with every length and demand 1, and every node permitted | For each goal, every field and each swap against that search. It doesn't look for a helpful swap that's left |

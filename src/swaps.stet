@@ -365,6 +365,7 @@ fn sites_from(task: Task, first: Int) -> List<Int> {
   task.sites[at..] + task.sites[..at]
 }
 
+// Those of `sites_from` that have no hub.
 fn vacant_sites(task: Task, layout: Layout, first: Int) -> List<Int> {
   claim every site in result { is_vacant(task, layout, site) }
 
