@@ -1,33 +1,23 @@
 # Notes
 
-## Open questions
-None.
-
 ## Rules that must always hold
 1. Every served node is sent to its nearest hub, and its backup is the next nearest.
 2. An existing hub is never moved or closed.
-3. New hubs go only on permitted sites, and there are never more than I asked for.
+3. New hubs go only on permitted sites. There are never more than I asked for, and they never cost more than my budget, at the end or after any swap.
 4. Every accepted swap makes the objective strictly smaller. Except on a budget, it leaves nobody without a hub.
 5. When covering, nobody who's served is out of range, and a node is unserved only if no permitted site or existing hub is in range.
 6. The figures that I'm given are true: the total, the worst-served node, the cost, the missed nodes, who uses each hub, what losing it would do (the demand that it would miss too), and what each swap did.
 7. A good problem is refused only if no choice of that many hubs could serve everyone in reach. It's never refused for want of money.
 8. Every call ends, and doesn't panic or overflow.
-9. On a budget, the new hubs never cost more than I have, at the end or after any swap.
-10. When covering or on a budget, no new hub is spare, even a free one: closing it would leave a node unserved, or miss more demand, respectively. That holds with any limit on swaps.
-11. A call never makes more swaps than its limit.
-12. If the call without a limit makes no more swaps than my limit, I get exactly its placement.
+9. When covering or on a budget, no new hub is spare, even a free one: closing it would leave a node unserved, or miss more demand, respectively. That holds with any limit on swaps.
+10. A call never makes more swaps than my limit. If the call without a limit makes no more than that, I get exactly its placement.
 
 ## Other rules
-- A node that's equally near two hubs goes to the one with the lower number. Across an edge of no length, that can take a hub's own node away from it.
-- Of several nodes that are equally badly served, `worst` names the lowest.
 - Loops, parallel edges and edges of no length are accepted. A site or an existing hub that's listed twice counts once.
-- An existing hub needn't be on a permitted site, and doesn't count toward the number of new hubs.
-- Covering reaches nodes that have no demand too, so it may open a hub for an empty junction.
-- When covering, a hub that's out of range is no backup, so losing the only one in range strands a node.
-- With the other goals, a node without demand still gets a trip if a hub is connected to it, but no hub is opened or kept for it.
-- For the shortest worst or total, one stray node with demand, a site and no edges takes a hub of its own.
-- Every edge counts toward the limit of 10^18, even one that nobody would use. So leave out a closed road, and don't give it a huge length.
-- Every price is checked and counts toward its own limit of 10^18, even at an existing hub or where no hub is permitted.
-- Closing a spare hub is no swap by itself unless it lowers the objective. So on a budget, or if it's free, it closes in the swap that made it spare, or before the first swap.
-- A negative limit on swaps is refused first, whatever else is wrong with the call.
-- When covering reaches its limit on swaps, the hubs that are spare close in the last swap, whose `closed` and `after` include them. With a limit of 0 they close before any swap, and aren't listed. They're the hubs that the search would have dropped next.
+- An existing hub needn't be on a permitted site.
+- Across an edge of no length, a hub's own node goes to a hub with a lower number, so a hub may have no users.
+- Of several nodes that are equally badly served, `worst` names the lowest.
+- Only covering opens or keeps a hub for the sake of a node that has no demand.
+- When covering or on a budget, a spare hub closes in a swap of its own only if that lowers the objective. So on a budget, or if it's free, it closes in the swap that made it spare. Any that are left at the limit on swaps close in the last swap, as the search would have dropped them next, and that swap's `closed` and `after` include them. Where there's no such swap, the hub is left out of the first plan, and isn't listed.
+- Every edge and every price is checked, and counts toward its limit of 10^18. That includes an edge that nobody would use, and a price at an existing hub or where no hub is permitted. So leave out a closed road, and don't give it a huge length.
+- If several things are wrong with a call, the refusal names the first of these: the limit on swaps, each edge in turn (its ends, then its length), the demand, the existing hubs, the sites, the goal, the total length times the total demand, the prices, and too few hubs.
