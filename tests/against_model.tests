@@ -2,7 +2,7 @@
 
 import hubs { Edge, Goal, Loss, Placement, Problem, Swap, Trip, place }
 import ./plain { Model }
-import ./samples { lane, road, tangle, with_prices }
+import ./samples { even_road, lane, tangle, with_prices }
 
 fn any_goal() -> Goal {
   each(
@@ -36,7 +36,7 @@ test "prices and budgets keep every rule along a lane" {
 test "covering keeps every rule along a short road with prices" {
   range = each(1, 2)
   for seed in 0..1000 {
-    expect_rules(with_prices(road(List.filled(8, 1)), seed), :cover_within(range))
+    expect_rules(with_prices(even_road(9), seed), :cover_within(range))
   }
 }
 

@@ -1,7 +1,7 @@
 // Worked cases for prices, budgets and who is missed.
 
 import hubs { Goal, Loss, Problem, Refusal, Trip, Worst, place }
-import ./samples { road, villages }
+import ./samples { even_road, road, villages }
 
 const limit = 1_000_000_000_000_000_000
 
@@ -36,11 +36,7 @@ test "one dear site beats two bargains, and whole pieces may go without" {
 }
 
 test "the site that looked best gives way to two that reach everyone" {
-  problem = Problem {
-    ..road([1, 1, 1, 1, 1, 1]),
-    demand: [4, 0, 5, 0, 5, 0, 4],
-    sites: :only([1, 3, 5]),
-  }
+  problem = Problem { ..even_road(7), demand: [4, 0, 5, 0, 5, 0, 4], sites: :only([1, 3, 5]) }
 
   budget = each(2, 3)
   expect plan(problem, budget, range: 1) == ([1, 5], 2, 0, [])

@@ -2,7 +2,7 @@
 // grids would go past the limit on a test's time.
 
 import hubs { Edge, Goal, Problem, Swap, Worst, place }
-import ./samples { beside, grid, lived_in, road, strays }
+import ./samples { beside, even_road, grid, lived_in, road, strays }
 
 const side = 316
 const middle = 50_086
@@ -21,7 +21,7 @@ test "asking how things stand gives the existing hub alone" {
 }
 
 test "a budget of 0 still opens a free site" {
-  problem = Problem { ..road([1, 1, 1, 1]), existing: [0], prices: [1, 1, 1, 0, 1] }
+  problem = Problem { ..even_road(5), existing: [0], prices: [1, 1, 1, 0, 1] }
   placement = place(problem, :most_in_range(budget: 0, range: 1))
   expect placement.new_sites() == [3] and placement.missed.is_empty()
 }
@@ -43,7 +43,7 @@ test "empty country around a town changes nothing" {
 }
 
 test "a piece where nobody lives changes nothing" {
-  alone = road(List.filled(999, 1))
+  alone = even_road(1000)
   placement = place(beside(alone, lived_in(grid(100), _ => false)), :shortest_total(10))
   expect placement.swaps.size == 372 and placement.objective == 25_001
   expect placement.unserved() == List.filled_by(10_000, at => 1000 + at)

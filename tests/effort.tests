@@ -2,10 +2,10 @@
 
 import hubs { Goal, Problem, place }
 import random
-import ./samples { countryside, lane, road }
+import ./samples { countryside, even_road, lane }
 
 test "a hub leaves a city for the middle of a long road in one swap" {
-  var problem = road(List.filled(100, 1))
+  var problem = even_road(101)
   problem.demand[0] = 1_000_000
   placement = place(problem, :shortest_worst(1))
   expect placement.new_sites() == [50]
@@ -25,7 +25,7 @@ const many = 200_000
 
 test "one more hub is placed quickly among very many that exist" {
   existing = List.filled_by(many / 2, at => 2 * at)
-  placement = place(Problem { ..road(List.filled(many - 1, 1)), existing }, :shortest_total(1))
+  placement = place(Problem { ..even_road(many), existing }, :shortest_total(1))
   expect placement.new_sites() == [1] and placement.total_trip == many / 2 - 1
 }
 

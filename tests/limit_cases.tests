@@ -1,10 +1,7 @@
 // Worked cases for a limit on swaps.
 
 import hubs { Goal, Problem, Refusal, Swap, Worst, place }
-import ./samples { road, villages }
-
-// Nodes in a row, 1 apart.
-fn even_road(nodes: Int) -> Problem { road(List.filled(nodes - 1, 1)) }
+import ./samples { even_road, road, villages }
 
 test "a limit of 0 gives the first plan, with its own figures" {
   first = place(villages(), :shortest_worst(1), max_swaps: 0)

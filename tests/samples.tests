@@ -9,6 +9,9 @@ pub fn road(lengths: [Int]) -> Problem {
   Problem { demand: List.filled(lengths.size + 1, 1), edges }
 }
 
+// Nodes in a row, 1 apart.
+pub fn even_road(nodes: Int) -> Problem { road(List.filled(nodes - 1, 1)) }
+
 // The villages of README.md.
 pub fn villages(prices: List<Int>? = none) -> Problem {
   Problem {
