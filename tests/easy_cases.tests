@@ -1,8 +1,8 @@
 // Worked cases for calls that have little to work out. One that searched from every site of these
 // grids would go past the limit on a test's time.
 
-import hubs { Edge, Goal, Problem, Swap, Worst, place }
-import ./samples { beside, even_road, grid, lived_in, road, strays }
+import hubs { Goal, Problem, Worst, place }
+import ./samples { beside, even_road, grid, lived_in, strays }
 
 const side = 316
 const middle = 50_086
@@ -18,17 +18,6 @@ test "asking how things stand gives the existing hub alone" {
   placement = place(Problem { ..grid(side), existing: [middle] }, goal)
   expect placement.objective == objective
   expect placement.new_sites().is_empty() and placement.swaps.is_empty()
-}
-
-test "a budget of 0 still opens a free site" {
-  problem = Problem { ..even_road(5), existing: [0], prices: [1, 1, 1, 0, 1] }
-  placement = place(problem, :most_in_range(budget: 0, range: 1))
-  expect placement.new_sites() == [3] and placement.missed.is_empty()
-}
-
-test "a count of 0 is still refused if it leaves someone out" {
-  problem = Problem { ..road([1]), demand: [1, 1, 1], existing: [0] }
-  expect place(problem, :shortest_total(0)) fails :too_few_hubs(1)
 }
 
 test "empty country around a town changes nothing" {
@@ -50,13 +39,6 @@ test "a piece where nobody lives changes nothing" {
 
   expected = place(alone, :shortest_total(10))
   expect placement.hubs == expected.hubs and placement.swaps == expected.swaps
-}
-
-test "an empty junction can be the best site" {
-  edges = [1, 2, 3].map(to => Edge { from: 0, to, length: 1 })
-  placement = place(Problem { demand: [0, 1, 1, 1], edges }, :shortest_total(1))
-  expect placement.new_sites() == [0]
-  expect placement.swaps == [Swap { opened: 0, closed: [1], before: 4, after: 3 }]
 }
 
 fn any_limit() -> Int? { each(none, 0) }

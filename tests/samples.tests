@@ -3,6 +3,9 @@
 import random
 import ../src/problem { Edge, Problem }
 
+// All the prices together may be no more than this either.
+pub const highest_price = 1_000_000_000_000_000_000
+
 // Nodes in a row, each with a demand of 1, and these distances between them.
 pub fn road(lengths: [Int]) -> Problem {
   edges = List.filled_by(lengths.size, at => Edge { from: at, to: at + 1, length: lengths[at] })

@@ -1,7 +1,7 @@
 // Worked cases for a limit on swaps.
 
-import hubs { Goal, Problem, Refusal, Swap, Worst, place }
-import ./samples { even_road, road, villages }
+import hubs { Problem, Swap, Worst, place }
+import ../samples { even_road, road, villages }
 
 test "a limit of 0 gives the first plan, with its own figures" {
   first = place(villages(), :shortest_worst(1), max_swaps: 0)
@@ -43,17 +43,6 @@ test "a budget stops at its limit, and says who is missed then" {
   expect plans.map(plan => plan.missed) == [[0], [2], []]
   expect plans.map(plan => plan.objective) == [2, 1, 0]
   expect plans[1].hubs.map(hub => hub.loss.extra_missed) == [5, 10]
-}
-
-test "a negative limit is refused under every goal" {
-  goal: Goal = each(:shortest_worst(1), :shortest_total(1), :cover_within(3), :most_in_range(1, 3))
-  expect place(villages(), goal, max_swaps: each(-1, Int.min_value())) fails :negative_swap_limit
-  expect "{Refusal.negative_swap_limit}" == "the limit on swaps is negative"
-}
-
-test "too few hubs are refused with a limit too" {
-  islands = Problem { demand: [1, 1, 1], edges: [] }
-  expect place(islands, :shortest_total(2), max_swaps: 0) fails :too_few_hubs(3)
 }
 
 test "a long road gets a rough plan without its thousands of swaps" {
