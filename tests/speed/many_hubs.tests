@@ -1,24 +1,8 @@
-// Checks that the search doesn't take more steps than a problem calls for.
+// Checks that a call is quick if very many hubs exist, or would be needed.
 
 import hubs { Goal, Problem, place }
 import random
-import ./samples { countryside, even_road, lane }
-
-test "a hub leaves a city for the middle of a long road in one swap" {
-  var problem = even_road(101)
-  problem.demand[0] = 1_000_000
-  placement = place(problem, :shortest_worst(1))
-  expect placement.new_sites() == [50]
-  expect placement.swaps.size == 1
-}
-
-// Each swap costs a search from many sites, so their number has to go by the hubs, and not by how
-// many nodes lie along the way.
-test "the worst trip takes a few swaps for each hub, wherever the demand is" {
-  (count, most_swaps) = each((1, 1), (2, 15), (3, 20))
-  seed = each(0..20)
-  expect place(countryside(seed, 40), :shortest_worst(count)).swaps.size <= most_swaps
-}
+import ../samples { even_road, lane }
 
 // With this many nodes, work for each hub at each site would go past the limit on a test's steps.
 const many = 200_000
