@@ -1,6 +1,6 @@
 // Worked cases for the calls that are refused, and what they're told.
 
-import hubs { Goal, Problem, Refusal, place }
+import hubs { Edge, Goal, Problem, Refusal, place }
 import ../samples { highest_price, road, villages }
 
 fn any_goal() -> Goal {
@@ -40,4 +40,45 @@ test "too few hubs are refused with a limit too" {
 test "a count of 0 is still refused if it leaves someone out" {
   problem = Problem { ..road([1]), demand: [1, 1, 1], existing: [0] }
   expect place(problem, :shortest_total(0)) fails :too_few_hubs(1)
+}
+
+fn refusal_of(problem: Problem, count: Int, max_swaps: Int? = none) -> Text? {
+  _ = place(problem, :shortest_total(count), max_swaps) catch refusal { return "{refusal}" }
+  none
+}
+
+test "a call with several faults is told of them in order" {
+  var problem = Problem {
+    demand: [1, -1],
+    edges: [Edge { from: 0, to: 5, length: -1 }],
+    prices: [1],
+  }
+
+  expect refusal_of(problem, count: -1, max_swaps: -1) == "the limit on swaps is negative"
+  expect refusal_of(problem, count: -1) == "there's no node 5"
+
+  problem.edges[0].to = 1
+  expect refusal_of(problem, count: -1) == "the edge from 0 to 1 has a negative length"
+
+  problem.edges[0].length = 1
+  expect refusal_of(problem, count: -1) == "node 1 has a negative demand"
+
+  problem.demand[1] = 1
+  expect refusal_of(problem, count: -1)
+    == "the goal's number of hubs, budget or distance is negative"
+  expect refusal_of(problem, count: 1) == "the prices aren't one for each node"
+
+  problem.prices = [1, 1]
+  expect refusal_of(problem, count: 1) is none
+}
+
+test "a loop that nobody uses counts toward the total length" {
+  var problem = road([1])
+  problem.edges.push(Edge { from: 1, to: 1, length: 499_999_999_999_999_999 })
+  placement = place(problem, :shortest_total(1))
+  expect placement.new_sites() == [0] and placement.total_trip == 1
+
+  problem.edges[1].length += 1
+  expect refusal_of(problem, count: 1)
+    == "the total length times the total demand is over 10^18, so use larger units"
 }
