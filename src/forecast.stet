@@ -7,8 +7,8 @@ import ./probe { Visit, are_visits_in }
 import ./problem { max_travel }
 import ./task { Task, under_ceiling, within, within_limit }
 
-// What closing a hub would do to its users. Those with another hub in range go there, and `detour`
-// is what that adds to the total trip. The rest are stranded.
+// What closing a hub would do to its users. Those with another hub within the cutoff go there, and
+// `detour` is what that adds to the total trip. The rest are stranded.
 data Closing { hub: Int, stranded: Int = 0, detour: Int = 0 }
 
 fn Closing.is_possible(self, task: Task) -> Bool { @stranded == 0 and not task.existing.has(@hub) }
@@ -19,7 +19,7 @@ pub data Spare { hub: Int, change: Int }
 // It describes one layout, which has to serve everyone, and must be made again when that changes.
 pub type Forecast {
   // The longest trip to allow. It may be shorter than some trips are now.
-  pub readonly range: Int,
+  pub readonly cutoff: Int,
   // How many nodes have a trip that's longer than that.
   too_far: Int,
   closings: List<Closing>,
@@ -31,13 +31,13 @@ pub type Forecast {
   cheapest: Int?,
 }
 
-pub fn Forecast.new(task: Task, layout: Layout, range: Int) -> Forecast {
+pub fn Forecast.new(task: Task, layout: Layout, cutoff: Int) -> Forecast {
   proved require task.allows(layout), task.serves_all(layout)
   claim result.is_about(layout)
 
   claim every spare in result.unneeded { layout.hubs.has(spare.hub) }
 
-  spec is_covering = task.goal == :cover_within(range)
+  spec is_covering = task.goal == :cover_within(cutoff)
   claim if is_covering {
     every hub: Int {
       is_spare(task, layout, hub) == any spare in result.unneeded { spare.hub == hub }
@@ -75,9 +75,9 @@ pub fn Forecast.new(task: Task, layout: Layout, range: Int) -> Forecast {
     if not task.must_serve(node) { continue }
     nearest = nearest_trip(layout, node)
     edit closing = closings[position(positions, nearest.hub)]
-    if nearest.distance > range {
+    if nearest.distance > cutoff {
       too_far += 1
-    } else if within(choices.second, range) is some(second) {
+    } else if within(choices.second, cutoff) is some(second) {
       proof under_ceiling(task, node, second.distance - nearest.distance)
       closing.detour += task.demand[node] * (second.distance - nearest.distance)
     } else {
@@ -101,11 +101,11 @@ pub fn Forecast.new(task: Task, layout: Layout, range: Int) -> Forecast {
   }
 
   cheapest = free.min_by(at => closings[at].detour)
-  Forecast { range, too_far, closings, positions, unneeded, cheapest }
+  Forecast { cutoff, too_far, closings, positions, unneeded, cheapest }
 }
 
-// The new hubs that could each close once a site had opened, and leave every trip in range.
-// `catchment` is that site's, for this range.
+// The new hubs that could each close once a site had opened, and leave every trip within the
+// cutoff. `catchment` is that site's, for this cutoff.
 //
 // Of the hubs whose users the site doesn't reach, it lists only the one that was cheapest anyway,
 // since no other could be a better choice. So its time doesn't depend on how many hubs there are.
@@ -137,7 +137,7 @@ pub fn Forecast.spares(self, task: Task, layout: Layout, catchment: [Visit]) -> 
     nearest = nearest_trip(layout, visit.node)
     proof under_ceiling(task, visit.node, max(nearest.distance - visit.distance, 0))
     saving += demand * max(nearest.distance - visit.distance, 0)
-    if nearest.distance > @range {
+    if nearest.distance > @cutoff {
       too_far -= 1
       continue
     }
@@ -147,7 +147,7 @@ pub fn Forecast.spares(self, task: Task, layout: Layout, catchment: [Visit]) -> 
     edit closing = closings.get_or_insert(place, @closings[place])
     proof under_ceiling(task, visit.node, max(visit.distance - nearest.distance, 0))
     closing.detour += demand * max(visit.distance - nearest.distance, 0)
-    if within(layout.choices[visit.node].second, @range) is some(second) {
+    if within(layout.choices[visit.node].second, @cutoff) is some(second) {
       proof under_ceiling(task, visit.node, second.distance - nearest.distance)
       closing.detour -= demand * (second.distance - nearest.distance)
     } else {

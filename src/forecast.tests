@@ -7,35 +7,35 @@ import ./seeding
 const goal: Goal = :shortest_total(3)
 
 // Tries closing each new hub in turn, and measures everything again.
-fn plain_spares(model: Model, hubs: [Int], site: Int, range: Int) -> List<Spare> {
+fn plain_spares(model: Model, hubs: [Int], site: Int, cutoff: Int) -> List<Spare> {
   hubs.filter(hub => not model.problem.existing.has(hub)).filter_map(hub => {
     swapped = hubs.filter(other => other != hub) + [site]
-    is_spare = model.serves_all(goal, swapped) and model.worst(goal, swapped) <= range
+    is_spare = model.serves_all(goal, swapped) and model.worst(goal, swapped) <= cutoff
     change = model.total(goal, swapped) - model.total(goal, hubs)
     if is_spare { Spare { hub, change } } else { none }
   })
 }
 
 test "a forecast is exactly what each swap would do, and has the cheapest" {
-  range = each(0, 2, 9, Int.max_value())
+  cutoff = each(0, 2, 9, Int.max_value())
   for seed in 0..100 {
     problem = tangle(seed)
     model = Model(problem)
     task = Task(problem, goal)
     layout = seeding.farthest_first(task, 3) catch :too_few_hubs(_) { continue }
-    forecast = Forecast(task, layout, range)
+    forecast = Forecast(task, layout, cutoff)
 
     var probe = Probe(problem.demand.size)
     for site in task.sites.filter(site => not layout.hubs.has(site)) {
-      probe.visit_catchment(task.network, layout, site, range)
+      probe.visit_catchment(task.network, layout, site, cutoff)
       spares = forecast.spares(task, layout, probe.visits)
-      all = plain_spares(model, layout.hubs.keys(), site, range)
+      all = plain_spares(model, layout.hubs.keys(), site, cutoff)
       expect spares == all.filter(spare => spares.has(spare))
       expect spares.min_by(spare => spare.change) == all.min_by(spare => spare.change)
 
-      // A hub is listed if the site could take any of the users that it has in range.
+      // A hub is listed if the site could take any of the users that it has within the cutoff.
       users = probe.visits.map(visit => visit.node).filter(node => task.must_serve(node))
-      rivals = users.filter_map(node => within(layout.choices[node].nearest, range)?.hub)
+      rivals = users.filter_map(node => within(layout.choices[node].nearest, cutoff)?.hub)
       expect all.all(spare => spares.has(spare) or not rivals.has(spare.hub))
     }
   }

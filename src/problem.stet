@@ -25,13 +25,13 @@ pub type Goal =
   | cover_within(Int)                       // Holds the longest trip to allow.
   | most_in_range(budget: Int, range: Int)  // Its range is only a target, and cuts nobody off.
 
-// The longest trip that counts as being served.
-pub fn Goal.range(self) -> Int {
+// The longest trip that counts as being served. Only covering cuts anyone off.
+pub fn Goal.cutoff(self) -> Int {
   if self is :cover_within(range) { range } else { Int.max_value() }
 }
 
 // The longest trip that counts as being in range. A node whose trip is longer is missed.
-pub fn Goal.target(self) -> Int {
+pub fn Goal.range(self) -> Int {
   match self {
     :shortest_worst(_) | :shortest_total(_) => Int.max_value()
     :cover_within(range) | :most_in_range(_, range) => range

@@ -45,7 +45,7 @@ test "the limits take nobody who has to be served out of a catchment" {
       layout = Layout(task.network, drawn_hubs(task, edit rng))
       prospects.update(task, layout)
       for site in task.sites {
-        probe.visit_catchment(task.network, layout, site, goal.range())
+        probe.visit_catchment(task.network, layout, site, goal.cutoff())
         whole = customers(task, probe)
         probe.visit_catchment_within(task.network, layout, site, prospects.limits())
         expect customers(task, probe) == whole

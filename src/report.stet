@@ -70,8 +70,8 @@ pub fn describe(task: Task, layout: Layout, take swaps: List<Swap>) -> Placement
   claim are_in_order(result.hubs)
 
   proof choices_are_nearest(layout, task.network)
-  trips = layout.choices.map(choices => within(choices.nearest, task.goal.range()))
-  backups = layout.choices.map(choices => within(choices.second, task.goal.range()))
+  trips = layout.choices.map(choices => within(choices.nearest, task.goal.cutoff()))
+  backups = layout.choices.map(choices => within(choices.second, task.goal.cutoff()))
 
   Placement {
     hubs: describe_hubs(task, layout.hubs.keys().sorted(), trips, backups),

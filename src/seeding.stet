@@ -159,7 +159,7 @@ fn best_bidder(
       continue
     }
 
-    probe.visit_catchment(task.network, layout, bid.site, task.goal.range())
+    probe.visit_catchment(task.network, layout, bid.site, task.goal.cutoff())
     gain = probe.visits.count(visit => task.is_waiting(layout, visit.node))
     if gain >= bid.gain {
       waiting[piece] -= bid.gain

@@ -95,7 +95,7 @@ fn gain_at(task: Task, layout: Layout, site: Int, edit probe: Probe) -> Int {
   proved require probe.is_ready(task.demand.size)
   claim probe.is_ready(task.demand.size)
 
-  probe.visit_users(task.network, layout, site, task.goal.target())
+  probe.visit_users(task.network, layout, site, task.goal.range())
   missed_among(task, layout, probe.visits)
 }
 

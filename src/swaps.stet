@@ -143,7 +143,7 @@ fn close_spare(task: Task, edit layout: Layout) -> List<Int> {
 
     decreases layout.hubs.size
 
-    forecast = Forecast(task, layout, task.goal.range())
+    forecast = Forecast(task, layout, task.goal.cutoff())
     hub = hub_to_drop(task, forecast) else return closed
     spec before = layout
     layout.close(task.network, hub)
@@ -174,7 +174,7 @@ fn shorten_total(
     swap.improves(objective(task, old layout), objective(task, layout))
   }
 
-  forecast = Forecast(task, layout, task.goal.range())
+  forecast = Forecast(task, layout, task.goal.cutoff())
   stocks = stock_by_piece(task, layout)
   for site in sites_from(task, resume_at) {
     if not prospects.may_help(site) or layout.hubs.has(site) { continue }
@@ -225,14 +225,14 @@ fn offers_for_worst(task: Task, layout: Layout, edit probe: Probe) -> List<Offer
   worst = worst_served(task, layout) else return []
   worst_hub = layout.choices[worst.node].nearest?.hub else panic("the worst-served node has a hub")
   users = users_by_node(layout.choices.map(choices => choices.nearest))
-  range = worst.distance - 1
-  forecast = Forecast(task, layout, range)
+  cutoff = worst.distance - 1
+  forecast = Forecast(task, layout, cutoff)
   if not could_get_hub(forecast, stock_by_piece(task, layout)[task.piece_of(worst.node)]) {
     return []
   }
 
-  // Only a site that's in range of the worst-served node can help.
-  probe.visit_around(task.network, worst.node, range)
+  // Only a site that's within the cutoff of the worst-served node can help.
+  probe.visit_around(task.network, worst.node, cutoff)
   nearby = Set.of(probe.visits.map(visit => visit.node))
   var offers = List<Offer>()
   for site in vacant_sites(task, layout, 0) {
@@ -283,7 +283,7 @@ fn lower_cost(task: Task, edit layout: Layout, edit probe: Probe, resume_at: Int
 
   claim if result?.opened is not none { has_none_spare(task, old layout) }
 
-  forecast = Forecast(task, layout, task.goal.range())
+  forecast = Forecast(task, layout, task.goal.cutoff())
   if hub_to_drop(task, forecast) is some(hub) { return try_swap(task, edit layout, none, [hub]) }
 
   stocks = stock_by_piece(task, layout)
@@ -348,7 +348,7 @@ fn miss_less(
   stakes = Stakes(task, layout, budget)
   for site in vacant_sites(task, layout, resume_at) {
     if not stakes.may_help(task, site) { continue }
-    probe.visit_catchment(task.network, layout, site, task.goal.target())
+    probe.visit_catchment(task.network, layout, site, task.goal.range())
     closed = stakes.hubs_to_close(task, layout, site, probe.visits) else continue
     if try_swap(task, edit layout, site, closed) is some(swap) { return swap }
   }
@@ -385,7 +385,7 @@ fn spares_with(
   claim probe.is_ready(task.demand.size)
   claim every spare in result { is_movable(task, layout, spare.hub) }
 
-  probe.visit_catchment(task.network, layout, site, forecast.range)
+  probe.visit_catchment(task.network, layout, site, forecast.cutoff)
   forecast.spares(task, layout, probe.visits)
 }
 

@@ -65,11 +65,11 @@ pub fn Task.new(problem: Problem, goal: Goal) -> Task fails Refusal {
       :most_in_range(_, _) => false
     }
 
-    if is_wanted { within(all_open.choices[node].nearest, goal.range()) } else { none }
+    if is_wanted { within(all_open.choices[node].nearest, goal.cutoff()) } else { none }
   })
 
   prices = prices_of(problem)
-  pieces = Pieces(network, goal.target())
+  pieces = Pieces(network, goal.range())
   Task { goal, network, demand: problem.demand, existing, prices, sites, ideal, pieces }
 }
 
@@ -97,9 +97,9 @@ fn free_sites(problem: Problem, existing: Set<Int>) -> List<Int> {
   permitted.filter(site => not existing.has(site))
 }
 
-// The trip, if there is one and it's no longer than the range.
-pub fn within(trip: Trip?, range: Int) -> Trip? {
-  if trip is some(found) and found.distance <= range { found } else { none }
+// The trip, if there is one and it's no longer than this.
+pub fn within(trip: Trip?, longest: Int) -> Trip? {
+  if trip is some(found) and found.distance <= longest { found } else { none }
 }
 
 pub fn Task.must_serve(self, node: Int) -> Bool {
@@ -119,13 +119,13 @@ pub fn Task.piece_of(self, node: Int) -> Int {
 pub fn Task.trip(self, layout: Layout, node: Int) -> Trip? {
   require 0 <= node < layout.choices.size
 
-  within(layout.choices[node].nearest, @goal.range())
+  within(layout.choices[node].nearest, @goal.cutoff())
 }
 
 pub fn Task.is_in_range(self, trip: Trip?) -> Bool {
   claim result == reaches(@goal, trip)
 
-  within(trip, @goal.target()) is not none
+  within(trip, @goal.range()) is not none
 }
 
 // Whether a node has to be served, and isn't.
