@@ -88,11 +88,11 @@ pub fn greedy_cover(task: Task) -> Layout {
   claim task.allows(result) and task.serves_all(result) and has_none_idle(task, result)
 
   var layout = Layout(task.network, task.existing.keys()), probe = Probe(task.demand.size)
-  var waiting = waiting_by_piece(task, layout)
+  var waiting = waiting_by_zone(task, layout)
   hopes = task.sites.map(site => Bid {
     site,
     price: task.prices[site],
-    gain: waiting[task.piece_of(site)],
+    gain: waiting[task.zone_of(site)],
   })
 
   var bids = Heap.of(hopes, is_better)
@@ -112,20 +112,20 @@ pub fn greedy_cover(task: Task) -> Layout {
   layout
 }
 
-fn waiting_by_piece(task: Task, layout: Layout) -> List<Int> {
+fn waiting_by_zone(task: Task, layout: Layout) -> List<Int> {
   proved require layout.choices.size == task.demand.size
   claim are_counts(task, result)
 
-  var waiting = List.filled(task.pieces.count, 0)
+  var waiting = List.filled(task.zones.count, 0)
   for node in 0..task.demand.size {
-    if task.is_waiting(layout, node) { waiting[task.piece_of(node)] += 1 }
+    if task.is_waiting(layout, node) { waiting[task.zone_of(node)] += 1 }
   }
 
   waiting
 }
 
 // Counts the best bid again until one turns out to be current. It removes that one, and takes its
-// gain from the nodes that are waiting in its piece.
+// gain from the nodes that are waiting in its zone.
 fn best_bidder(
   task: Task,
   layout: Layout,
@@ -150,11 +150,11 @@ fn best_bidder(
     bid = bids.pop(is_better) else panic("a waiting node has a site in range")
     prove task.sites.has(bid.site) and bid.gain >= 0
 
-    // No site can gain more than its piece has waiting, and that takes no search to see.
-    piece = task.piece_of(bid.site)
-    if bid.gain > waiting[piece] {
-      prove waiting[piece] >= 0 and are_bids(task, bids.items())
-      bids.push(Bid { ..bid, gain: waiting[piece] }, is_better)
+    // No site can gain more than its zone has waiting, and that takes no search to see.
+    zone = task.zone_of(bid.site)
+    if bid.gain > waiting[zone] {
+      prove waiting[zone] >= 0 and are_bids(task, bids.items())
+      bids.push(Bid { ..bid, gain: waiting[zone] }, is_better)
       prove are_bids(task, bids.items())
       continue
     }
@@ -162,7 +162,7 @@ fn best_bidder(
     probe.visit_catchment(task.network, layout, bid.site, task.goal.cutoff())
     gain = probe.visits.count(visit => task.is_waiting(layout, visit.node))
     if gain >= bid.gain {
-      waiting[piece] -= bid.gain
+      waiting[zone] -= bid.gain
       return bid.site
     }
 

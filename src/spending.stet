@@ -1,7 +1,7 @@
 // Chooses a first layout that a budget can pay for.
 
 import ./layout { Layout, choices_are_nearest }
-import ./measures { cost, missed_among, missed_by_piece, missed_demand }
+import ./measures { cost, missed_among, missed_by_zone, missed_demand }
 import ./needs { close_idle, has_none_idle }
 import ./probe { Probe }
 import ./seeding { Bid, is_better }
@@ -34,20 +34,20 @@ fn standing(task: Task, layout: Layout) -> (Int, Int) {
 }
 
 // A bid from each affordable site that would help. They're counted cheapest first, so once one site
-// reaches everyone who's missed in its piece, no other site there could win.
+// reaches everyone who's missed in its zone, no other site there could win.
 fn first_bids(task: Task, layout: Layout, budget: Int, edit probe: Probe) -> List<Bid> {
   proved require layout.is_settled(task.network), probe.is_ready(task.demand.size)
   claim probe.is_ready(task.demand.size)
   claim every bid in result { is_priced(task, bid) and bid.price <= budget }
 
-  var bids = List<Bid>(), missed = missed_by_piece(task, layout)
+  var bids = List<Bid>(), missed = missed_by_zone(task, layout)
   for (price, site) in task.sites.map(site => (task.prices[site], site)).sorted() {
     if price > budget { break }
-    piece = task.piece_of(site)
-    if missed[piece] == 0 { continue }
+    zone = task.zone_of(site)
+    if missed[zone] == 0 { continue }
     gain = gain_at(task, layout, site, edit probe)
     if gain > 0 { bids.push(Bid { site, price, gain }) }
-    if gain == missed[piece] { missed[piece] = 0 }
+    if gain == missed[zone] { missed[zone] = 0 }
   }
 
   bids
@@ -63,7 +63,7 @@ fn spend(task: Task, edit layout: Layout, bids: [Bid], budget: Int, edit probe: 
   claim probe.is_ready(task.demand.size)
 
   var queue = Heap.of(copy bids, is_better)
-  var left = budget - cost(task, layout), missed = missed_by_piece(task, layout)
+  var left = budget - cost(task, layout), missed = missed_by_zone(task, layout)
   while queue.pop(is_better) is some(bid) {
     invariant task.allows(layout) and probe.is_ready(task.demand.size)
     invariant 0 <= left <= budget - task.cost_of(layout.hubs)
@@ -72,15 +72,15 @@ fn spend(task: Task, edit layout: Layout, bids: [Bid], budget: Int, edit probe: 
 
     prove is_priced(task, bid)
     prove queue.items().sum(waiting => waiting.gain) >= 0
-    piece = task.piece_of(bid.site)
-    if bid.price > left or missed[piece] <= 0 { continue }
+    zone = task.zone_of(bid.site)
+    if bid.price > left or missed[zone] <= 0 { continue }
     gain = gain_at(task, layout, bid.site, edit probe)
     if gain >= bid.gain {
       spec before = layout.hubs
       layout.open(task.network, bid.site)
       proof opening_adds_its_price(task, before, layout.hubs, bid.site)
       left -= bid.price
-      missed[piece] -= gain
+      missed[zone] -= gain
     } else if gain > 0 {
       queue.push(Bid { ..bid, gain }, is_better)
     }

@@ -2,7 +2,7 @@
 // in range, so one search from a site prices its swap with every hub at once.
 
 import ./layout { Layout, choices_are_nearest }
-import ./measures { Stock, cost, demand_of, missed_among, missed_by_piece, stock_by_piece }
+import ./measures { Stock, cost, demand_of, missed_among, missed_by_zone, stock_by_zone }
 import ./needs { only_hub }
 import ./probe { Visit, are_visits_in }
 import ./problem { max_cost }
@@ -15,7 +15,7 @@ pub type Stakes {
   demand: List<Int>,
   // The new hubs that cost more than any with less at stake, so both rise along the list.
   ranked: List<Int>,
-  // For each piece, its missed demand and its new hubs.
+  // For each zone, its missed demand and its new hubs.
   missed: List<Int>,
   stocks: List<Stock>,
 }
@@ -46,8 +46,8 @@ pub fn Stakes.new(task: Task, layout: Layout, budget: Int) -> Stakes {
     ranked.push(hub)
   }
 
-  missed = missed_by_piece(task, layout)
-  stocks = stock_by_piece(task, layout)
+  missed = missed_by_zone(task, layout)
+  stocks = stock_by_zone(task, layout)
   Stakes { money_left: budget - cost(task, layout), demand, ranked, missed, stocks }
 }
 
@@ -63,14 +63,14 @@ fn Stakes.least_for(self, task: Task, shortfall: Int) -> Int? {
 pub fn Stakes.may_help(self, task: Task, site: Int) -> Bool {
   proved require task.sites.has(site), @fit(task)
 
-  piece = task.piece_of(site)
-  if @missed[piece] == 0 { return false }
+  zone = task.zone_of(site)
+  if @missed[zone] == 0 { return false }
   if task.prices[site] <= @money_left { return true }
   shortfall = task.prices[site] - @money_left
-  if @stocks[piece].dearest >= shortfall { return true }
+  if @stocks[zone].dearest >= shortfall { return true }
 
-  // Only a hub in another piece could pay for the site, and all of its stake would be lost.
-  @least_for(task, shortfall) is some(hub) and @demand[hub] < @missed[piece]
+  // Only a hub in another zone could pay for the site, and all of its stake would be lost.
+  @least_for(task, shortfall) is some(hub) and @demand[hub] < @missed[zone]
 }
 
 // The hubs to close so that opening a site is affordable and misses less: no hub if the money left
@@ -124,8 +124,8 @@ pub spec fn Stakes.are_about(self, task: Task, layout: Layout) -> Bool {
 pub spec fn Stakes.fit(self, task: Task) -> Bool {
   @money_left >= -max_cost
     and @demand.size == task.demand.size
-    and @missed.size == task.pieces.count
-    and @stocks.size == task.pieces.count
+    and @missed.size == task.zones.count
+    and @stocks.size == task.zones.count
     and (every stake in @demand { stake >= 0 })
     and every hub in @ranked { 0 <= hub < task.demand.size }
 }

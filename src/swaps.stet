@@ -7,7 +7,7 @@ part proofs/progress, proofs/swaps
 
 import ./forecast { Forecast, Spare }
 import ./layout { Choices, Layout, choices_are_nearest }
-import ./measures { Stock, cost, is_score, objective, stock_by_piece, worst_served }
+import ./measures { Stock, cost, is_score, objective, stock_by_zone, worst_served }
 import ./needs {
   close_idle, has_none_idle, has_none_spare, is_spare, none_can_close, spare_can_close,
 }
@@ -175,10 +175,10 @@ fn shorten_total(
   }
 
   forecast = Forecast(task, layout, task.goal.cutoff())
-  stocks = stock_by_piece(task, layout)
+  stocks = stock_by_zone(task, layout)
   for site in sites_from(task, resume_at) {
     if not prospects.may_help(site) or layout.hubs.has(site) { continue }
-    if not could_get_hub(forecast, stocks[task.piece_of(site)]) { continue }
+    if not could_get_hub(forecast, stocks[task.zone_of(site)]) { continue }
     probe.visit_catchment_within(task.network, layout, site, prospects.limits())
     spare = cheapest(forecast.spares(task, layout, probe.visits)) else continue
     if spare.change >= 0 { continue }
@@ -188,7 +188,7 @@ fn shorten_total(
   none
 }
 
-// Whether a new hub could move to a site in a piece. One that's needed can't leave its own.
+// Whether a new hub could move to a site in a zone. One that's needed can't leave its own.
 fn could_get_hub(forecast: Forecast, stock: Stock) -> Bool {
   stock.has_any or not forecast.unneeded.is_empty()
 }
@@ -227,7 +227,7 @@ fn offers_for_worst(task: Task, layout: Layout, edit probe: Probe) -> List<Offer
   users = users_by_node(layout.choices.map(choices => choices.nearest))
   cutoff = worst.distance - 1
   forecast = Forecast(task, layout, cutoff)
-  if not could_get_hub(forecast, stock_by_piece(task, layout)[task.piece_of(worst.node)]) {
+  if not could_get_hub(forecast, stock_by_zone(task, layout)[task.zone_of(worst.node)]) {
     return []
   }
 
@@ -286,12 +286,12 @@ fn lower_cost(task: Task, edit layout: Layout, edit probe: Probe, resume_at: Int
   forecast = Forecast(task, layout, task.goal.cutoff())
   if hub_to_drop(task, forecast) is some(hub) { return try_swap(task, edit layout, none, [hub]) }
 
-  stocks = stock_by_piece(task, layout)
+  stocks = stock_by_zone(task, layout)
   for site in vacant_sites(task, layout, resume_at) {
     invariant identical(layout, old layout)
 
-    // Every hub is needed, so a site can only replace those in its own piece.
-    stock = stocks[task.piece_of(site)]
+    // Every hub is needed, so a site can only replace those in its own zone.
+    stock = stocks[task.zone_of(site)]
     if task.prices[site] - stock.dearest >= stock.next_dearest { continue }
     hubs = spares_with(task, layout, forecast, edit probe, site).map(spare => spare.hub)
     if replace_hubs(task, edit layout, site, hubs) is some(swap) { return swap }

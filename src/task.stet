@@ -4,7 +4,7 @@ part proofs/task
 
 import ./layout { Layout, Trip, choices_are_nearest }
 import ./network { Network }
-import ./pieces { Pieces }
+import ./zones { Zones }
 import ./problem { Goal, Problem, Refusal, max_cost, max_travel }
 import ./routes { has_route }
 
@@ -19,11 +19,11 @@ pub type Task {
   pub readonly sites: List<Int>,
   // A node's trip if every site were open. It's none for a node that needn't or can't be served.
   pub readonly ideal: List<Trip?>,
-  // The pieces for the goal's range.
-  pub readonly pieces: Pieces,
+  // The zones for the goal's range.
+  pub readonly zones: Zones,
 }
   claim @network.links.size == @demand.size and @ideal.size == @demand.size
-  claim @pieces.numbers.size == @demand.size
+  claim @zones.numbers.size == @demand.size
   claim every site in @sites { not @existing.has(site) }
   claim every site in @sites { 0 <= site < @demand.size }
   claim every hub in @existing { 0 <= hub < @demand.size }
@@ -69,8 +69,8 @@ pub fn Task.new(problem: Problem, goal: Goal) -> Task fails Refusal {
   })
 
   prices = prices_of(problem)
-  pieces = Pieces(network, goal.range())
-  Task { goal, network, demand: problem.demand, existing, prices, sites, ideal, pieces }
+  zones = Zones(network, goal.range())
+  Task { goal, network, demand: problem.demand, existing, prices, sites, ideal, zones: zones }
 }
 
 fn prices_of(problem: Problem) -> List<Int> {
@@ -108,11 +108,11 @@ pub fn Task.must_serve(self, node: Int) -> Bool {
   @ideal[node] is not none
 }
 
-pub fn Task.piece_of(self, node: Int) -> Int {
+pub fn Task.zone_of(self, node: Int) -> Int {
   require 0 <= node < @demand.size
-  claim 0 <= result < @pieces.count
+  claim 0 <= result < @zones.count
 
-  @pieces.numbers[node]
+  @zones.numbers[node]
 }
 
 // The trip that a node makes, or none if it's unserved.

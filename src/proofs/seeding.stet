@@ -31,7 +31,7 @@ spec fn are_bids(task: Task, bids: [Bid]) -> Bool {
 }
 
 spec fn are_counts(task: Task, waiting: [Int]) -> Bool {
-  waiting.size == task.pieces.count and every count in waiting { count >= 0 }
+  waiting.size == task.zones.count and every count in waiting { count >= 0 }
 }
 
 // The best site for each waiting node is still bidding, unless it has just won.

@@ -1,17 +1,19 @@
-// Splits a network into pieces, so that no trip that's in range goes from one piece to another.
-// What a site could do is then limited by what its own piece has.
+// Splits a network into zones, so that no trip that's in range goes from one zone to another.
+// What a site could do is then limited by what its own zone has.
+//
+// A piece of the network is all that's connected, and a zone is all that's connected by edges that
+// are no longer than the range. So a piece may have many zones, or just one if there's no range.
 
 import ./network { Network }
 
-pub type Pieces {
+pub type Zones {
   pub readonly count: Size,
-  // For each node, the number of its piece.
+  // For each node, the number of its zone.
   pub readonly numbers: List<Int>,
 }
   claim every number in @numbers { 0 <= number < @count }
 
-// An edge that's longer than the range joins nothing.
-pub fn Pieces.new(network: Network, range: Int) -> Pieces {
+pub fn Zones.new(network: Network, range: Int) -> Zones {
   claim result.numbers.size == network.links.size
 
   size = network.links.size
@@ -42,5 +44,5 @@ pub fn Pieces.new(network: Network, range: Int) -> Pieces {
     count += 1
   }
 
-  Pieces { count, numbers }
+  Zones { count, numbers }
 }
