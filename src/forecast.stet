@@ -14,7 +14,7 @@ data Closing { hub: Int, stranded: Int = 0, detour: Int = 0 }
 fn Closing.is_possible(self, task: Task) -> Bool { @stranded == 0 and not task.existing.has(@hub) }
 
 // A hub that could close and strand nobody, and how the total trip would then have changed.
-pub data Spare { hub: Int, change: Int }
+pub data Closable { hub: Int, change: Int }
 
 // It describes one layout, which has to serve everyone, and must be made again when that changes.
 pub type Forecast {
@@ -25,8 +25,8 @@ pub type Forecast {
   closings: List<Closing>,
   // For each node that has a hub, where that is in `closings`.
   positions: List<Int?>,
-  // The new hubs that could each close with no site opened, and strand nobody.
-  pub readonly unneeded: List<Spare>,
+  // The spare hubs, which could each close now and strand nobody.
+  pub readonly spares: List<Closable>,
   // The position of the one among those that's cheapest to close.
   cheapest: Int?,
 }
@@ -35,12 +35,12 @@ pub fn Forecast.new(task: Task, layout: Layout, cutoff: Int) -> Forecast {
   proved require task.allows(layout), task.serves_all(layout)
   claim result.is_about(layout)
 
-  claim every spare in result.unneeded { layout.hubs.has(spare.hub) }
+  claim every spare in result.spares { layout.hubs.has(spare.hub) }
 
   spec is_covering = task.goal == :cover_within(cutoff)
   claim if is_covering {
     every hub: Int {
-      is_spare(task, layout, hub) == any spare in result.unneeded { spare.hub == hub }
+      is_spare(task, layout, hub) == any spare in result.spares { spare.hub == hub }
     }
   }
 
@@ -86,22 +86,22 @@ pub fn Forecast.new(task: Task, layout: Layout, cutoff: Int) -> Forecast {
   }
 
   proof within_limit(task, range_list(0, task.demand.size))
-  free = List.filled_by(closings.size, at => at).filter(at => closings[at].is_possible(task))
-  unneeded = free.map(at => Spare { hub: closings[at].hub, change: closings[at].detour })
+  places = List.filled_by(closings.size, at => at).filter(at => closings[at].is_possible(task))
+  spares = places.map(at => Closable { hub: closings[at].hub, change: closings[at].detour })
   prove every at in 0..closings.size {
     if closings[at].is_possible(task) {
-      any spare in unneeded { spare.hub == closings[at].hub }
+      any spare in spares { spare.hub == closings[at].hub }
     }
   } by {
-    prove free.has(at)
+    prove places.has(at)
   }
 
   prove every hub in layout.hubs {
     any closing in closings { closing.hub == hub }
   }
 
-  cheapest = free.min_by(at => closings[at].detour)
-  Forecast { cutoff, too_far, closings, positions, unneeded, cheapest }
+  cheapest = places.min_by(at => closings[at].detour)
+  Forecast { cutoff, too_far, closings, positions, spares, cheapest }
 }
 
 // The new hubs that could each close once a site had opened, and leave every trip within the
@@ -109,11 +109,16 @@ pub fn Forecast.new(task: Task, layout: Layout, cutoff: Int) -> Forecast {
 //
 // Of the hubs whose users the site doesn't reach, it lists only the one that was cheapest anyway,
 // since no other could be a better choice. So its time doesn't depend on how many hubs there are.
-pub fn Forecast.spares(self, task: Task, layout: Layout, catchment: [Visit]) -> List<Spare> {
+pub fn Forecast.replaceable(
+  self,
+  task: Task,
+  layout: Layout,
+  catchment: [Visit],
+) -> List<Closable> {
   proved require task.allows(layout), task.serves_all(layout)
   proved require @is_about(layout), are_visits_in(task.network, catchment)
-  claim every spare in result {
-    layout.hubs.has(spare.hub) and not task.existing.has(spare.hub)
+  claim every closable in result {
+    layout.hubs.has(closable.hub) and not task.existing.has(closable.hub)
   }
 
   proof choices_are_nearest(layout, task.network)
@@ -159,7 +164,7 @@ pub fn Forecast.spares(self, task: Task, layout: Layout, catchment: [Visit]) -> 
   if too_far > 0 { return [] }
   possible = closings.entry_list().filter(entry => entry.value.is_possible(task))
   possible.sorted_by(entry => entry.key).map(entry => {
-    Spare { hub: entry.value.hub, change: entry.value.detour - saving }
+    Closable { hub: entry.value.hub, change: entry.value.detour - saving }
   })
 }
 

@@ -5,7 +5,7 @@
 
 part proofs/progress, proofs/swaps
 
-import ./forecast { Forecast, Spare }
+import ./forecast { Forecast, Closable }
 import ./layout { Choices, Layout, choices_are_nearest }
 import ./measures { Stock, cost, is_score, objective, stock_by_zone, worst_served }
 import ./needs {
@@ -154,9 +154,9 @@ fn close_spare(task: Task, edit layout: Layout) -> List<Int> {
 
 // The dearest spare hub, and of those, the one whose users would go least out of their way.
 fn hub_to_drop(task: Task, forecast: Forecast) -> Int? {
-  proved require every spare in forecast.unneeded { 0 <= spare.hub < task.prices.size }
+  proved require every spare in forecast.spares { 0 <= spare.hub < task.prices.size }
 
-  forecast.unneeded.min_by(spare => (-task.prices[spare.hub], spare.change))?.hub
+  forecast.spares.min_by(spare => (-task.prices[spare.hub], spare.change))?.hub
 }
 
 fn shorten_total(
@@ -180,9 +180,9 @@ fn shorten_total(
     if not prospects.may_help(site) or layout.hubs.has(site) { continue }
     if not could_get_hub(forecast, stocks[task.zone_of(site)]) { continue }
     probe.visit_catchment_within(task.network, layout, site, prospects.limits())
-    spare = cheapest(forecast.spares(task, layout, probe.visits)) else continue
-    if spare.change >= 0 { continue }
-    if try_swap(task, edit layout, site, [spare.hub]) is some(swap) { return swap }
+    replaced = cheapest(forecast.replaceable(task, layout, probe.visits)) else continue
+    if replaced.change >= 0 { continue }
+    if try_swap(task, edit layout, site, [replaced.hub]) is some(swap) { return swap }
   }
 
   none
@@ -190,12 +190,12 @@ fn shorten_total(
 
 // Whether a new hub could move to a site in a zone. One that's needed can't leave its own.
 fn could_get_hub(forecast: Forecast, stock: Stock) -> Bool {
-  stock.has_any or not forecast.unneeded.is_empty()
+  stock.has_any or not forecast.spares.is_empty()
 }
 
 // A swap that would shorten the worst trip. `longest` is the longest trip that it would leave among
 // those who now use either the hub that closes or the worst-served node's hub.
-data Offer { site: Int, spare: Spare, longest: Int }
+data Offer { site: Int, replaced: Closable, longest: Int }
 
 // Makes the offer whose `longest` is least, so that a hub goes to the middle of its users at once.
 // Going by the total would let a city hold a hub back to one node for each swap, and going by the
@@ -209,8 +209,8 @@ fn shorten_worst(task: Task, edit layout: Layout, edit probe: Probe) -> Swap? {
   }
 
   offers = offers_for_worst(task, layout, edit probe)
-  best = try offers.min_by(offer => (offer.longest, offer.spare.change))
-  try_swap(task, edit layout, best.site, [best.spare.hub])
+  best = try offers.min_by(offer => (offer.longest, offer.replaced.change))
+  try_swap(task, edit layout, best.site, [best.replaced.hub])
 }
 
 // Each site that would help makes one offer, with the hub whose closing leaves the least total.
@@ -218,7 +218,7 @@ fn offers_for_worst(task: Task, layout: Layout, edit probe: Probe) -> List<Offer
   proved require task.allows(layout), task.serves_all(layout), probe.is_ready(task.demand.size)
   claim probe.is_ready(task.demand.size)
   claim every offer in result {
-    is_vacant(task, layout, offer.site) and is_movable(task, layout, offer.spare.hub)
+    is_vacant(task, layout, offer.site) and is_movable(task, layout, offer.replaced.hub)
   }
 
   proof choices_are_nearest(layout, task.network)
@@ -237,13 +237,13 @@ fn offers_for_worst(task: Task, layout: Layout, edit probe: Probe) -> List<Offer
   var offers = List<Offer>()
   for site in vacant_sites(task, layout, 0) {
     if not nearby.has(site) { continue }
-    spare = cheapest(spares_with(task, layout, forecast, edit probe, site)) else continue
+    replaced = cheapest(replaceable_by(task, layout, forecast, edit probe, site)) else continue
     longest = max(
-      longest_after(task, layout, probe, spare.hub, users[spare.hub]),
-      longest_after(task, layout, probe, spare.hub, users[worst_hub]),
+      longest_after(task, layout, probe, replaced.hub, users[replaced.hub]),
+      longest_after(task, layout, probe, replaced.hub, users[worst_hub]),
     )
 
-    offers.push(Offer { site, spare, longest })
+    offers.push(Offer { site, replaced, longest })
   }
 
   offers
@@ -266,7 +266,7 @@ fn longest_after(task: Task, layout: Layout, probe: Probe, closed: Int, nodes: [
   longest
 }
 
-fn cheapest(spares: [Spare]) -> Spare? { spares.min_by(spare => spare.change) }
+fn cheapest(hubs: [Closable]) -> Closable? { hubs.min_by(closable => closable.change) }
 
 // Closes a hub that isn't needed, or else replaces one or two hubs with a site that costs less.
 fn lower_cost(task: Task, edit layout: Layout, edit probe: Probe, resume_at: Int) -> Swap? {
@@ -293,7 +293,7 @@ fn lower_cost(task: Task, edit layout: Layout, edit probe: Probe, resume_at: Int
     // Every hub is needed, so a site can only replace those in its own zone.
     stock = stocks[task.zone_of(site)]
     if task.prices[site] - stock.dearest >= stock.next_dearest { continue }
-    hubs = spares_with(task, layout, forecast, edit probe, site).map(spare => spare.hub)
+    hubs = replaceable_by(task, layout, forecast, edit probe, site).map(closable => closable.hub)
     if replace_hubs(task, edit layout, site, hubs) is some(swap) { return swap }
   }
 
@@ -373,20 +373,20 @@ fn vacant_sites(task: Task, layout: Layout, first: Int) -> List<Int> {
 }
 
 // The new hubs that are worth closing if this site opened.
-fn spares_with(
+fn replaceable_by(
   task: Task,
   layout: Layout,
   forecast: Forecast,
   edit probe: Probe,
   site: Int,
-) -> List<Spare> {
+) -> List<Closable> {
   proved require task.allows(layout), task.serves_all(layout), forecast.is_about(layout)
   proved require task.sites.has(site), probe.is_ready(task.demand.size)
   claim probe.is_ready(task.demand.size)
   claim every spare in result { is_movable(task, layout, spare.hub) }
 
   probe.visit_catchment(task.network, layout, site, forecast.cutoff)
-  forecast.spares(task, layout, probe.visits)
+  forecast.replaceable(task, layout, probe.visits)
 }
 
 // Makes the swap only if everyone is still served, any budget is kept, and the objective is
