@@ -40,27 +40,6 @@ pub fn cost(task: Task, layout: Layout) -> Int {
   total
 }
 
-// The new hubs in one zone: whether it has any, and the prices of the dearest two.
-pub data Stock { has_any: Bool = false, dearest: Int = 0, next_dearest: Int = 0 }
-
-pub fn stock_by_zone(task: Task, layout: Layout) -> List<Stock> {
-  proved require task.allows(layout)
-  claim result.size == task.zones.count and every stock in result { stock.dearest >= 0 }
-
-  var stocks = List.filled(task.zones.count, Stock {})
-  for hub in layout.hubs {
-    invariant every stock in stocks { stock.dearest >= 0 }
-
-    if task.existing.has(hub) { continue }
-    edit stock = stocks[task.zone_of(hub)]
-    stock.has_any = true
-    stock.next_dearest = max(stock.next_dearest, min(stock.dearest, task.prices[hub]))
-    stock.dearest = max(stock.dearest, task.prices[hub])
-  }
-
-  stocks
-}
-
 // The nodes that have demand and no hub in range, in order.
 pub fn missed_nodes(task: Task, layout: Layout) -> List<Int> {
   proved require layout.is_settled(task.network)
@@ -84,20 +63,6 @@ pub fn missed_demand(task: Task, layout: Layout) -> Int {
   claim result >= 0
 
   total_demand(task, missed_nodes(task, layout))
-}
-
-pub fn missed_by_zone(task: Task, layout: Layout) -> List<Int> {
-  proved require layout.is_settled(task.network)
-  claim result.size == task.zones.count
-
-  var missed = List.filled(task.zones.count, 0)
-  for node, amount in task.demand {
-    invariant every total in missed { 0 <= total <= task.demand[..node].sum() }
-
-    if not task.is_in_range(layout.choices[node].nearest) { missed[task.zone_of(node)] += amount }
-  }
-
-  missed
 }
 
 // The missed demand at the nodes that a probe visited.

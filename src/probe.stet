@@ -40,7 +40,7 @@ pub fn Probe.visit_catchment(edit self, network: Network, layout: Layout, site: 
 }
 
 // Like `visit_catchment`, but each node has a limit of its own, which its distance has to be under.
-pub fn Probe.visit_catchment_within(
+pub fn Probe.visit_trimmed_catchment(
   edit self,
   network: Network,
   layout: Layout,

@@ -7,6 +7,7 @@ import ./needs { close_idle, has_none_idle }
 import ./probe { Probe }
 import ./problem { Refusal }
 import ./routes { is_connected, route_connects, same_piece, way_back }
+import ./skipping/tallies { waiting_by_zone }
 import ./task { Task }
 
 // Opens the site that's nearest to whoever is worst off, up to `count` times. It stops early if no
@@ -110,18 +111,6 @@ pub fn greedy_cover(task: Task) -> Layout {
 
   _ = close_idle(task, edit layout)
   layout
-}
-
-fn waiting_by_zone(task: Task, layout: Layout) -> List<Int> {
-  proved require layout.choices.size == task.demand.size
-  claim are_counts(task, result)
-
-  var waiting = List.filled(task.zones.count, 0)
-  for node in 0..task.demand.size {
-    if task.is_waiting(layout, node) { waiting[task.zone_of(node)] += 1 }
-  }
-
-  waiting
 }
 
 // Counts the best bid again until one turns out to be current. It removes that one, and takes its

@@ -1,10 +1,11 @@
 // Chooses a first layout that a budget can pay for.
 
 import ./layout { Layout, choices_are_nearest }
-import ./measures { cost, missed_among, missed_by_zone, missed_demand }
+import ./measures { cost, missed_among, missed_demand }
 import ./needs { close_idle, has_none_idle }
 import ./probe { Probe }
 import ./seeding { Bid, is_better }
+import ./skipping/tallies { missed_by_zone }
 import ./task { Task, opening_adds_its_price }
 
 // Buys the most missed demand for the price, again and again. Cheap sites can use up the money for

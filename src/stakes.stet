@@ -2,10 +2,11 @@
 // in range, so one search from a site prices its swap with every hub at once.
 
 import ./layout { Layout, choices_are_nearest }
-import ./measures { Stock, cost, demand_of, missed_among, missed_by_zone, stock_by_zone }
+import ./measures { cost, demand_of, missed_among }
 import ./needs { only_hub }
 import ./probe { Visit, are_visits_in }
 import ./problem { max_cost }
+import ./skipping/tallies { Stock, missed_by_zone, stock_by_zone }
 import ./task { Task, within_limit }
 
 // It describes one layout, and must be made again when that changes.
@@ -67,7 +68,7 @@ pub fn Stakes.may_help(self, task: Task, site: Int) -> Bool {
   if @missed[zone] == 0 { return false }
   if task.prices[site] <= @money_left { return true }
   shortfall = task.prices[site] - @money_left
-  if @stocks[zone].dearest >= shortfall { return true }
+  if @stocks[zone].could_pay(shortfall) { return true }
 
   // Only a hub in another zone could pay for the site, and all of its stake would be lost.
   @least_for(task, shortfall) is some(hub) and @demand[hub] < @missed[zone]

@@ -7,13 +7,14 @@ part proofs/progress, proofs/swaps
 
 import ./forecast { Forecast, Closable }
 import ./layout { Choices, Layout, choices_are_nearest }
-import ./measures { Stock, cost, is_score, objective, stock_by_zone, worst_served }
+import ./measures { cost, is_score, objective, worst_served }
 import ./needs {
   close_idle, has_none_idle, has_none_spare, is_spare, none_can_close, spare_can_close,
 }
 import ./probe { Probe }
 import ./problem { Goal, max_cost }
-import ./prospects { Prospects }
+import ./skipping/prospects { Prospects }
+import ./skipping/tallies { stock_by_zone }
 import ./stakes { Stakes }
 import ./task { Task, fewer_cost_no_more, opening_adds_its_price }
 import ./usage { users_by_node }
@@ -178,19 +179,14 @@ fn shorten_total(
   stocks = stock_by_zone(task, layout)
   for site in sites_from(task, resume_at) {
     if not prospects.may_help(site) or layout.hubs.has(site) { continue }
-    if not could_get_hub(forecast, stocks[task.zone_of(site)]) { continue }
-    probe.visit_catchment_within(task.network, layout, site, prospects.limits())
+    if not stocks[task.zone_of(site)].could_get_hub(forecast) { continue }
+    probe.visit_trimmed_catchment(task.network, layout, site, prospects.limits())
     replaced = cheapest(forecast.replaceable(task, layout, probe.visits)) else continue
     if replaced.change >= 0 { continue }
     if try_swap(task, edit layout, site, [replaced.hub]) is some(swap) { return swap }
   }
 
   none
-}
-
-// Whether a new hub could move to a site in a zone. One that's needed can't leave its own.
-fn could_get_hub(forecast: Forecast, stock: Stock) -> Bool {
-  stock.has_any or not forecast.spares.is_empty()
 }
 
 // A swap that would shorten the worst trip. `longest` is the longest trip that it would leave among
@@ -227,9 +223,8 @@ fn offers_for_worst(task: Task, layout: Layout, edit probe: Probe) -> List<Offer
   users = users_by_node(layout.choices.map(choices => choices.nearest))
   cutoff = worst.distance - 1
   forecast = Forecast(task, layout, cutoff)
-  if not could_get_hub(forecast, stock_by_zone(task, layout)[task.zone_of(worst.node)]) {
-    return []
-  }
+  stocks = stock_by_zone(task, layout)
+  if not stocks[task.zone_of(worst.node)].could_get_hub(forecast) { return [] }
 
   // Only a site that's within the cutoff of the worst-served node can help.
   probe.visit_around(task.network, worst.node, cutoff)
@@ -290,9 +285,8 @@ fn lower_cost(task: Task, edit layout: Layout, edit probe: Probe, resume_at: Int
   for site in vacant_sites(task, layout, resume_at) {
     invariant identical(layout, old layout)
 
-    // Every hub is needed, so a site can only replace those in its own zone.
-    stock = stocks[task.zone_of(site)]
-    if task.prices[site] - stock.dearest >= stock.next_dearest { continue }
+    // No hub is spare, so a site can only replace those in its own zone, and has to cost less.
+    if not stocks[task.zone_of(site)].has_pair_dearer_than(task.prices[site]) { continue }
     hubs = replaceable_by(task, layout, forecast, edit probe, site).map(closable => closable.hub)
     if replace_hubs(task, edit layout, site, hubs) is some(swap) { return swap }
   }

@@ -4,7 +4,7 @@ part proofs/task
 
 import ./layout { Layout, Trip, choices_are_nearest }
 import ./network { Network }
-import ./zones { Zones }
+import ./skipping/zones { Zones }
 import ./problem { Goal, Problem, Refusal, max_cost, max_travel }
 import ./routes { has_route }
 

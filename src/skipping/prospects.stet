@@ -1,10 +1,10 @@
 // Works out how far out into empty land a hub could matter to anyone, so that the rest of that land
 // needs no search.
 
-import ./layout { Choices, Layout, Trip, choices_are_nearest }
-import ./network { Network }
-import ./problem { max_travel }
-import ./task { Task }
+import ../layout { Choices, Layout, Trip, choices_are_nearest }
+import ../network { Network }
+import ../problem { max_travel }
+import ../task { Task }
 
 // It's kept from one swap to the next, and its margins only rise, so that an update only searches
 // where trips have grown longer than ever. A margin that's too high just costs time.

@@ -4,7 +4,7 @@
 // A piece of the network is all that's connected, and a zone is all that's connected by edges that
 // are no longer than the range. So a piece may have many zones, or just one if there's no range.
 
-import ./network { Network }
+import ../network { Network }
 
 pub type Zones {
   pub readonly count: Size,

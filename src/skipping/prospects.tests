@@ -1,8 +1,8 @@
 import random
-import ../tests/plain { Model }
-import ../tests/samples { patchwork, tangle }
-import ./probe { Probe, Visit }
-import ./problem { Goal, Problem }
+import ../../tests/plain { Model }
+import ../../tests/samples { patchwork, tangle }
+import ../probe { Probe, Visit }
+import ../problem { Goal, Problem }
 
 const goal: Goal = :shortest_total(3)
 
@@ -47,7 +47,7 @@ test "the limits take nobody who has to be served out of a catchment" {
       for site in task.sites {
         probe.visit_catchment(task.network, layout, site, goal.cutoff())
         whole = customers(task, probe)
-        probe.visit_catchment_within(task.network, layout, site, prospects.limits())
+        probe.visit_trimmed_catchment(task.network, layout, site, prospects.limits())
         expect customers(task, probe) == whole
       }
     }

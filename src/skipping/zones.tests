@@ -1,6 +1,6 @@
-import ../tests/plain { Model }
-import ../tests/samples { tangle }
-import ./problem { Problem }
+import ../../tests/plain { Model }
+import ../../tests/samples { tangle }
+import ../problem { Problem }
 
 test "two nodes share a zone just when edges that are in range connect them" {
   range = each(0, 2, 9, Int.max_value())
