@@ -39,30 +39,32 @@ pub fn Probe.visit_catchment(edit self, network: Network, layout: Layout, site: 
   proof search_misses_nobody(self, network, layout, site, limit)
 }
 
-// Like `visit_catchment`, but each node has a limit of its own, which its distance has to be under.
+// Visits the site's catchment without the empty land that leads to nobody. It has no one range, and
+// stops at any node whose distance isn't under that node's own margin (see
+// skipping/prospects.stet).
 pub fn Probe.visit_trimmed_catchment(
   edit self,
   network: Network,
   layout: Layout,
   site: Int,
-  limits: [Int],
+  margins: [Int],
 ) {
   proved require @is_ready(network.links.size), 0 <= site < network.links.size
-  proved require layout.choices.size == network.links.size, limits.size == network.links.size
+  proved require layout.choices.size == network.links.size, margins.size == network.links.size
   claim @is_ready(network.links.size) and are_visits_in(network, @visits)
 
   @search(
     network,
     site,
     network.total_length,
-    visit => is_contender(layout, visit) and is_under(limits, visit),
+    visit => is_contender(layout, visit) and is_under_margin(margins, visit),
   )
 }
 
-fn is_under(limits: [Int], visit: Visit) -> Bool {
-  require 0 <= visit.node < limits.size
+fn is_under_margin(margins: [Int], visit: Visit) -> Bool {
+  require 0 <= visit.node < margins.size
 
-  visit.distance < limits[visit.node]
+  visit.distance < margins[visit.node]
 }
 
 fn is_contender(layout: Layout, visit: Visit) -> Bool {

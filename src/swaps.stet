@@ -180,7 +180,7 @@ fn shorten_total(
   for site in sites_from(task, resume_at) {
     if not prospects.may_help(site) or layout.hubs.has(site) { continue }
     if not stocks[task.zone_of(site)].could_get_hub(forecast) { continue }
-    probe.visit_trimmed_catchment(task.network, layout, site, prospects.limits())
+    probe.visit_trimmed_catchment(task.network, layout, site, prospects.search_margins())
     replaced = cheapest(forecast.replaceable(task, layout, probe.visits)) else continue
     if replaced.change >= 0 { continue }
     if try_swap(task, edit layout, site, [replaced.hub]) is some(swap) { return swap }

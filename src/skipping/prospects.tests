@@ -36,7 +36,7 @@ fn shortens_a_trip(model: Model, hubs: [Int], site: Int) -> Bool {
   })
 }
 
-test "the limits take nobody who has to be served out of a catchment" {
+test "trimming takes nobody who has to be served out of a catchment" {
   var rng = random.new(1)
   for problem in any_problems() {
     task = Task(problem, goal)
@@ -47,7 +47,7 @@ test "the limits take nobody who has to be served out of a catchment" {
       for site in task.sites {
         probe.visit_catchment(task.network, layout, site, goal.cutoff())
         whole = customers(task, probe)
-        probe.visit_trimmed_catchment(task.network, layout, site, prospects.limits())
+        probe.visit_trimmed_catchment(task.network, layout, site, prospects.search_margins())
         expect customers(task, probe) == whole
       }
     }
