@@ -2,6 +2,7 @@
 
 part proofs/seeding
 
+import ./auction { Auction, Bid }
 import ./layout { Layout, choices_are_nearest, connected_is_served }
 import ./needs { close_idle, has_none_idle }
 import ./probe { Probe }
@@ -73,90 +74,38 @@ fn site_for_farthest(task: Task, layout: Layout) -> Int? {
   site
 }
 
-// A site's gain is how many waiting nodes it reaches, or on a budget, how much missed demand. That
-// only falls as hubs open, so one that was counted earlier is still an upper bound.
-pub data Bid { site: Int, price: Int, gain: Int }
-
-// Goes by the gain for the price, then by the gain, and then to the lower site.
-pub fn is_better(a: Bid, b: Bid) -> Bool {
-  lead = i128(a.gain) * b.price - i128(b.gain) * a.price
-  if lead != 0 { return lead > 0 }
-  a.gain > b.gain or (a.gain == b.gain and a.site < b.site)
-}
-
 // Opens the site that reaches the most waiting nodes for its price, until none is waiting.
 pub fn greedy_cover(task: Task) -> Layout {
   claim task.allows(result) and task.serves_all(result) and has_none_idle(task, result)
 
   var layout = Layout(task.network, task.existing.keys()), probe = Probe(task.demand.size)
-  var waiting = waiting_by_zone(task, layout)
-  hopes = task.sites.map(site => Bid {
-    site,
-    price: task.prices[site],
-    gain: waiting[task.zone_of(site)],
-  })
-
-  var bids = Heap.of(hopes, is_better)
-  proof choices_are_nearest(layout, task.network)
+  var auction = cover_auction(task, layout)
   while not task.is_met_by(layout) {
-    invariant task.allows(layout) and probe.is_ready(task.demand.size)
-    invariant are_bids(task, bids.items()) and have_bid(task, layout, bids.items(), none)
-    invariant are_counts(task, waiting)
-    decreases bids.size
+    invariant task.allows(layout) and probe.is_ready(task.demand.size) and auction.is_for(task)
+    invariant every site in task.sites { layout.hubs.has(site) or auction.has_bidder(site) }
+    decreases auction.bid_count()
 
-    site = best_bidder(task, layout, edit bids, edit waiting, edit probe)
-    layout.open(task.network, site)
-    proof choices_are_nearest(layout, task.network)
+    proof all_sites_serve_all(task, layout)
+    winner = auction.award(task, layout, Int.max_value(), edit probe)
+      else panic("a waiting node has a site in range")
+    layout.open(task.network, winner.site)
   }
 
   _ = close_idle(task, edit layout)
   layout
 }
 
-// Counts the best bid again until one turns out to be current. It removes that one, and takes its
-// gain from the nodes that are waiting in its zone.
-fn best_bidder(
-  task: Task,
-  layout: Layout,
-  edit bids: Heap<Bid>,
-  edit waiting: [Int],
-  edit probe: Probe,
-) -> Int {
-  proved require task.allows(layout), not task.serves_all(layout), probe.is_ready(task.demand.size)
-  proved require are_bids(task, bids.items()), have_bid(task, layout, bids.items(), none)
-  proved require are_counts(task, waiting)
-  claim never panics
-  claim task.sites.has(result) and probe.is_ready(task.demand.size) and bids.size < old bids.size
-  claim are_counts(task, waiting)
-  claim are_bids(task, bids.items()) and have_bid(task, layout, bids.items(), result)
+// Each site starts by bidding all that's waiting in its zone, which takes no search.
+fn cover_auction(task: Task, layout: Layout) -> Auction {
+  proved require layout.choices.size == task.demand.size
+  claim result.is_for(task) and every site in task.sites { result.has_bidder(site) }
 
-  loop {
-    invariant are_bids(task, bids.items()) and have_bid(task, layout, bids.items(), none)
-    invariant are_counts(task, waiting)
-    decreases bids.items().sum(bid => bid.gain)
+  waiting = waiting_by_zone(task, layout)
+  bids = task.sites.map(site => {
+    Bid { site, price: task.prices[site], gain: waiting[task.zone_of(site)] }
+  })
 
-    prove bids.size > 0
-    bid = bids.pop(is_better) else panic("a waiting node has a site in range")
-    prove task.sites.has(bid.site) and bid.gain >= 0
-
-    // No site can gain more than its zone has waiting, and that takes no search to see.
-    zone = task.zone_of(bid.site)
-    if bid.gain > waiting[zone] {
-      prove waiting[zone] >= 0 and are_bids(task, bids.items())
-      bids.push(Bid { ..bid, gain: waiting[zone] }, is_better)
-      prove are_bids(task, bids.items())
-      continue
-    }
-
-    probe.visit_catchment(task.network, layout, bid.site, task.goal.cutoff())
-    gain = probe.visits.count(visit => task.is_waiting(layout, visit.node))
-    if gain >= bid.gain {
-      waiting[zone] -= bid.gain
-      return bid.site
-    }
-
-    if gain > 0 { bids.push(Bid { ..bid, gain }, is_better) }
-  }
+  Auction(task, bids, waiting)
 }
 
 // The site is the best one for some node that has no hub in reach.

@@ -1,10 +1,10 @@
 // Chooses a first layout that a budget can pay for.
 
-import ./layout { Layout, choices_are_nearest }
-import ./measures { cost, missed_among, missed_demand }
+import ./auction { Auction, Bid, are_bids, gain_at, is_bid }
+import ./layout { Layout }
+import ./measures { cost, missed_demand }
 import ./needs { close_idle, has_none_idle }
 import ./probe { Probe }
-import ./seeding { Bid, is_better }
 import ./skipping/tallies { missed_by_zone }
 import ./task { Task, opening_adds_its_price }
 
@@ -39,16 +39,17 @@ fn standing(task: Task, layout: Layout) -> (Int, Int) {
 fn first_bids(task: Task, layout: Layout, budget: Int, edit probe: Probe) -> List<Bid> {
   proved require layout.is_settled(task.network), probe.is_ready(task.demand.size)
   claim probe.is_ready(task.demand.size)
-  claim every bid in result { is_priced(task, bid) and bid.price <= budget }
+  claim every bid in result { is_bid(task, bid) and bid.gain > 0 and bid.price <= budget }
 
-  var bids = List<Bid>(), missed = missed_by_zone(task, layout)
+  missed = missed_by_zone(task, layout)
+  var bids = List<Bid>(), is_done = missed.map(amount => amount == 0)
   for (price, site) in task.sites.map(site => (task.prices[site], site)).sorted() {
     if price > budget { break }
     zone = task.zone_of(site)
-    if missed[zone] == 0 { continue }
+    if is_done[zone] { continue }
     gain = gain_at(task, layout, site, edit probe)
     if gain > 0 { bids.push(Bid { site, price, gain }) }
-    if gain == missed[zone] { missed[zone] = 0 }
+    is_done[zone] = gain == missed[zone]
   }
 
   bids
@@ -58,48 +59,23 @@ fn first_bids(task: Task, layout: Layout, budget: Int, edit probe: Probe) -> Lis
 fn spend(task: Task, edit layout: Layout, bids: [Bid], budget: Int, edit probe: Probe) {
   proved require task.goal is :most_in_range(_, _), task.allows(layout)
   proved require task.cost_of(layout.hubs) <= budget, probe.is_ready(task.demand.size)
-  proved require every bid in bids { is_priced(task, bid) }
+  proved require are_bids(task, bids)
   claim terminates
   claim task.allows(layout) and task.cost_of(layout.hubs) <= budget and has_none_idle(task, layout)
   claim probe.is_ready(task.demand.size)
 
-  var queue = Heap.of(copy bids, is_better)
-  var left = budget - cost(task, layout), missed = missed_by_zone(task, layout)
-  while queue.pop(is_better) is some(bid) {
-    invariant task.allows(layout) and probe.is_ready(task.demand.size)
+  var auction = Auction(task, copy bids, missed_by_zone(task, layout))
+  var left = budget - cost(task, layout)
+  while auction.award(task, layout, left, edit probe) is some(winner) and winner.gain > 0 {
+    invariant task.allows(layout) and probe.is_ready(task.demand.size) and auction.is_for(task)
     invariant 0 <= left <= budget - task.cost_of(layout.hubs)
-    invariant every waiting in queue.items() { is_priced(task, waiting) }
-    decreases queue.items().sum(waiting => waiting.gain)
+    decreases auction.bid_count()
 
-    prove is_priced(task, bid)
-    prove queue.items().sum(waiting => waiting.gain) >= 0
-    zone = task.zone_of(bid.site)
-    if bid.price > left or missed[zone] <= 0 { continue }
-    gain = gain_at(task, layout, bid.site, edit probe)
-    if gain >= bid.gain {
-      spec before = layout.hubs
-      layout.open(task.network, bid.site)
-      proof opening_adds_its_price(task, before, layout.hubs, bid.site)
-      left -= bid.price
-      missed[zone] -= gain
-    } else if gain > 0 {
-      queue.push(Bid { ..bid, gain }, is_better)
-    }
+    spec before = layout.hubs
+    layout.open(task.network, winner.site)
+    proof opening_adds_its_price(task, before, layout.hubs, winner.site)
+    left -= winner.price
   }
 
   _ = close_idle(task, edit layout)
-}
-
-// The missed demand that's in range of a site.
-fn gain_at(task: Task, layout: Layout, site: Int, edit probe: Probe) -> Int {
-  proved require layout.is_settled(task.network), task.sites.has(site)
-  proved require probe.is_ready(task.demand.size)
-  claim probe.is_ready(task.demand.size)
-
-  probe.visit_users(task.network, layout, site, task.goal.range())
-  missed_among(task, layout, probe.visits)
-}
-
-spec fn is_priced(task: Task, bid: Bid) -> Bool {
-  task.sites.has(bid.site) and bid.price == task.price_at(bid.site) and bid.gain > 0
 }

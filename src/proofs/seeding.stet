@@ -26,19 +26,9 @@ proof fn first_in_its_piece(task: Task, before: Layout, after: Layout, site: Int
   }
 }
 
-spec fn are_bids(task: Task, bids: [Bid]) -> Bool {
-  every bid in bids { task.sites.has(bid.site) and bid.gain >= 0 }
-}
+proof fn all_sites_serve_all(task: Task, layout: Layout) {
+  require task.allows(layout)
+  claim task.serves_all(layout) or any site in task.sites { not layout.hubs.has(site) }
 
-spec fn are_counts(task: Task, waiting: [Int]) -> Bool {
-  waiting.size == task.zones.count and every count in waiting { count >= 0 }
-}
-
-// The best site for each waiting node is still bidding, unless it has just won.
-spec fn have_bid(task: Task, layout: Layout, bids: [Bid], winner: Int?) -> Bool {
-  layout.choices.size == task.ideal.size and every node, best in task.ideal {
-    if best is some(ideal) and task.allowed(layout.choices[node].nearest) is none {
-      winner == ideal.hub or any bid in bids { bid.site == ideal.hub }
-    }
-  }
+  choices_are_nearest(layout, task.network)
 }

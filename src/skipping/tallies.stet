@@ -8,7 +8,7 @@ import ../task { Task }
 // How many nodes in each zone have to be served, and aren't.
 pub fn waiting_by_zone(task: Task, layout: Layout) -> List<Int> {
   proved require layout.choices.size == task.demand.size
-  claim result.size == task.zones.count and every count in result { count >= 0 }
+  claim is_tally(task, result)
 
   var waiting = List.filled(task.zones.count, 0)
   for node in 0..task.demand.size {
@@ -21,7 +21,7 @@ pub fn waiting_by_zone(task: Task, layout: Layout) -> List<Int> {
 // The demand in each zone that has no hub in range.
 pub fn missed_by_zone(task: Task, layout: Layout) -> List<Int> {
   proved require layout.is_settled(task.network)
-  claim result.size == task.zones.count
+  claim is_tally(task, result)
 
   var missed = List.filled(task.zones.count, 0)
   for node, amount in task.demand {
@@ -65,4 +65,8 @@ pub fn Stock.could_pay(self, amount: Int) -> Bool { @dearest >= amount }
 // Whether one or two of these hubs together cost more than this.
 pub fn Stock.has_pair_dearer_than(self, price: Int) -> Bool {
   i128(@dearest) + @next_dearest > price
+}
+
+pub spec fn is_tally(task: Task, counts: [Int]) -> Bool {
+  counts.size == task.zones.count and every count in counts { count >= 0 }
 }
