@@ -3,10 +3,10 @@
 part proofs/needs
 
 import ./layout { Layout, choices_are_nearest }
-import ./task { Task, fewer_cost_no_more, reaches }
+import ./task { Task, reaches }
 
 // The new hubs that could each close and leave nobody out of range.
-fn spare_hubs(task: Task, layout: Layout) -> List<Int> {
+pub fn spare_hubs(task: Task, layout: Layout) -> List<Int> {
   proved require task.allows(layout)
   claim every hub: Int { result.has(hub) == is_spare(task, layout, hub) }
 
@@ -39,57 +39,6 @@ pub fn only_hub(task: Task, layout: Layout, node: Int) -> Int? {
   if is_alone and matters { choices.nearest?.hub } else { none }
 }
 
-// Closes the spare hubs that no swap could close by itself, and returns them.
-pub fn close_idle(task: Task, edit layout: Layout) -> List<Int> {
-  proved require task.allows(layout), task.serves_all(layout)
-  claim task.allows(layout) and task.serves_all(layout) and has_none_idle(task, layout)
-  claim every hub in result { (old layout).hubs.has(hub) }
-  claim every hub: Int {
-    layout.hubs.has(hub) == ((old layout).hubs.has(hub) and not result.has(hub))
-  }
-
-  claim layout.hubs.size <= old layout.hubs.size
-  claim task.cost_of(layout.hubs) <= task.cost_of((old layout).hubs)
-
-  proof choices_are_nearest(layout, task.network)
-  var closed = List<Int>()
-  if not layout.hubs.any(hub => may_idle(task, hub)) { return closed }
-  loop {
-    invariant task.allows(layout) and task.serves_all(layout)
-    invariant every hub in closed { (old layout).hubs.has(hub) }
-    invariant every hub: Int {
-      layout.hubs.has(hub) == ((old layout).hubs.has(hub) and not closed.has(hub))
-    }
-
-    invariant layout.hubs.size <= old layout.hubs.size
-    invariant task.cost_of(layout.hubs) <= task.cost_of((old layout).hubs)
-    decreases layout.hubs.size
-
-    proof choices_are_nearest(layout, task.network)
-
-    // Two spare hubs may back each other up, so the dearer goes, and the rest are found again.
-    idle = spare_hubs(task, layout).filter(hub => may_idle(task, hub))
-    hub = idle.max_by(spare => task.prices[spare]) else return closed
-    spec before = layout
-    layout.close(task.network, hub)
-    proof spare_can_close(task, before, layout, hub)
-    proof fewer_cost_no_more(task, layout.hubs, before.hubs)
-    closed.push(hub)
-  }
-}
-
-// Whether this hub has to close as soon as it's spare. Closing it then wouldn't lower the
-// objective, so that can't be left to a later swap.
-fn may_idle(task: Task, hub: Int) -> Bool {
-  require 0 <= hub < task.prices.size
-
-  match task.goal {
-    :shortest_worst(_) | :shortest_total(_) => false
-    :cover_within(_) => task.prices[hub] == 0 and not task.existing.has(hub)
-    :most_in_range(_, _) => not task.existing.has(hub)
-  }
-}
-
 pub spec fn relies_on(task: Task, layout: Layout, node: Int, hub: Int) -> Bool {
   0 <= node < layout.choices.size
     and node < task.demand.size
@@ -120,7 +69,8 @@ pub spec fn has_none_spare(task: Task, layout: Layout) -> Bool {
     or every hub in layout.hubs { not is_spare(task, layout, hub) }
 }
 
-pub spec fn has_none_idle(task: Task, layout: Layout) -> Bool {
+// Each spare hub is one that the goal keeps, or that a later swap can drop.
+pub spec fn spares_can_wait(task: Task, layout: Layout) -> Bool {
   every hub in layout.hubs {
     if is_spare(task, layout, hub) {
       match task.goal {

@@ -4,11 +4,12 @@ part proofs/seeding
 
 import ./auction { Auction, Bid }
 import ./layout { Layout, choices_are_nearest, connected_is_served }
-import ./needs { close_idle, has_none_idle }
+import ./needs { spares_can_wait }
 import ./probe { Probe }
 import ./problem { Refusal }
 import ./routes { is_connected, route_connects, same_piece, way_back }
 import ./skipping/tallies { waiting_by_zone }
+import ./spares { close_spares }
 import ./task { Task }
 
 // Opens the site that's nearest to whoever is worst off, up to `count` times. It stops early if no
@@ -76,7 +77,7 @@ fn site_for_farthest(task: Task, layout: Layout) -> Int? {
 
 // Opens the site that reaches the most waiting nodes for its price, until none is waiting.
 pub fn greedy_cover(task: Task) -> Layout {
-  claim task.allows(result) and task.serves_all(result) and has_none_idle(task, result)
+  claim task.allows(result) and task.serves_all(result) and spares_can_wait(task, result)
 
   var layout = Layout(task.network, task.existing.keys()), probe = Probe(task.demand.size)
   var auction = cover_auction(task, layout)
@@ -91,7 +92,7 @@ pub fn greedy_cover(task: Task) -> Layout {
     layout.open(task.network, winner.site)
   }
 
-  _ = close_idle(task, edit layout)
+  _ = close_spares(task, edit layout, :mid_search)
   layout
 }
 

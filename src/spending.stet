@@ -3,16 +3,19 @@
 import ./auction { Auction, Bid, are_bids, gain_at, is_bid }
 import ./layout { Layout }
 import ./measures { cost, missed_demand }
-import ./needs { close_idle, has_none_idle }
+import ./needs { spares_can_wait }
 import ./probe { Probe }
 import ./skipping/tallies { missed_by_zone }
+import ./spares { close_spares }
 import ./task { Task, opening_adds_its_price }
 
 // Buys the most missed demand for the price, again and again. Cheap sites can use up the money for
 // a dear one that's worth more than all of them, so it also tries starting with the biggest gain.
 pub fn greedy_spend(task: Task, budget: Int) -> Layout {
   proved require task.goal is :most_in_range(given, _) and given == budget and budget >= 0
-  claim task.allows(result) and task.cost_of(result.hubs) <= budget and has_none_idle(task, result)
+  claim task.allows(result)
+    and task.cost_of(result.hubs) <= budget
+    and spares_can_wait(task, result)
 
   start = Layout(task.network, task.existing.keys())
   prove task.cost_of(start.hubs) == 0
@@ -61,7 +64,9 @@ fn spend(task: Task, edit layout: Layout, bids: [Bid], budget: Int, edit probe: 
   proved require task.cost_of(layout.hubs) <= budget, probe.is_ready(task.demand.size)
   proved require are_bids(task, bids)
   claim terminates
-  claim task.allows(layout) and task.cost_of(layout.hubs) <= budget and has_none_idle(task, layout)
+  claim task.allows(layout)
+    and task.cost_of(layout.hubs) <= budget
+    and spares_can_wait(task, layout)
   claim probe.is_ready(task.demand.size)
 
   var auction = Auction(task, copy bids, missed_by_zone(task, layout))
@@ -77,5 +82,5 @@ fn spend(task: Task, edit layout: Layout, bids: [Bid], budget: Int, edit probe: 
     left -= winner.price
   }
 
-  _ = close_idle(task, edit layout)
+  _ = close_spares(task, edit layout, :mid_search)
 }

@@ -8,13 +8,12 @@ part proofs/progress, proofs/swaps
 import ./forecast { Forecast, Closable }
 import ./layout { Choices, Layout, choices_are_nearest }
 import ./measures { cost, is_score, objective, worst_served }
-import ./needs {
-  close_idle, has_none_idle, has_none_spare, is_spare, none_can_close, spare_can_close,
-}
+import ./needs { spares_can_wait, has_none_spare, is_spare, none_can_close, spare_can_close }
 import ./probe { Probe }
 import ./problem { Goal, max_cost }
 import ./skipping/prospects { Prospects }
 import ./skipping/tallies { stock_by_zone }
+import ./spares { close_spares, hub_to_drop, only_closed }
 import ./stakes { Stakes }
 import ./task { Task, fewer_cost_no_more, opening_adds_its_price }
 import ./usage { users_by_node }
@@ -119,45 +118,13 @@ fn finish_cover(
   claim swaps.size == old swaps.size and layout.hubs.size <= old layout.hubs.size
   claim descend_to(swaps, objective(task, layout)) and has_history(task, swaps, layout)
 
-  spare = close_spare(task, edit layout)
+  spare = close_spares(task, edit layout, :at_limit)
   if edit swaps.last() is some(last) {
     last.closed += spare
     last.after = objective(task, layout)
   }
 
   proof last_swap_grows(task, old swaps, swaps, history.layouts, old layout, layout, spare)
-}
-
-// Closes the spare hubs that the search would have dropped next, and returns them.
-fn close_spare(task: Task, edit layout: Layout) -> List<Int> {
-  proved require task.goal is :cover_within(_), task.allows(layout), task.serves_all(layout)
-  claim task.allows(layout) and task.serves_all(layout) and has_none_spare(task, layout)
-  claim only_closed(old layout, layout, result)
-  claim if has_none_spare(task, old layout) { identical(layout, old layout) and result.is_empty() }
-
-  var closed = List<Int>()
-  loop {
-    invariant only_closed(old layout, layout, closed)
-    invariant if has_none_spare(task, old layout) {
-      identical(layout, old layout) and closed.is_empty()
-    }
-
-    decreases layout.hubs.size
-
-    forecast = Forecast(task, layout, task.goal.cutoff())
-    hub = hub_to_drop(task, forecast) else return closed
-    spec before = layout
-    layout.close(task.network, hub)
-    proof spare_can_close(task, before, layout, hub)
-    closed.push(hub)
-  }
-}
-
-// The dearest spare hub, and of those, the one whose users would go least out of their way.
-fn hub_to_drop(task: Task, forecast: Forecast) -> Int? {
-  proved require every spare in forecast.spares { 0 <= spare.hub < task.prices.size }
-
-  forecast.spares.min_by(spare => (-task.prices[spare.hub], spare.change))?.hub
 }
 
 fn shorten_total(
@@ -384,7 +351,7 @@ fn replaceable_by(
 }
 
 // Makes the swap only if everyone is still served, any budget is kept, and the objective is
-// strictly smaller. It also closes the hubs that this leaves idle.
+// strictly smaller. It also closes the hubs that this makes spare, unless they can wait.
 fn try_swap(task: Task, edit layout: Layout, opened: Int?, closed: [Int]) -> Swap? {
   proved require task.allows(layout), if opened is some(site) { is_vacant(task, layout, site) }
   proved require closed.size > 0 or task.goal is :most_in_range(_, _)
@@ -427,14 +394,14 @@ fn try_swap(task: Task, edit layout: Layout, opened: Int?, closed: [Int]) -> Swa
   }
 
   if not task.is_met_by(trial) { return none }
-  idle = close_idle(task, edit trial)
-  if opened is some(site) and idle.has(site) { return none }  // A swap's site has to stay open.
+  spare = close_spares(task, edit trial, :mid_search)
+  if opened is some(site) and spare.has(site) { return none }  // A swap's site has to stay open.
   if task.goal is :most_in_range(budget, _) and cost(task, trial) > budget { return none }
   before = objective(task, layout)
   after = objective(task, trial)
   if after >= before { return none }
   layout = trial
-  Swap { opened, closed: closed + idle, before, after }
+  Swap { opened, closed: closed + spare, before, after }
 }
 
 spec fn is_vacant(task: Task, layout: Layout, site: Int) -> Bool {
@@ -450,7 +417,7 @@ pub spec fn is_sound(task: Task, layout: Layout) -> Bool {
   task.allows(layout)
     and task.serves_all(layout)
     and task.goal.affords(task.cost_of(layout.hubs))
-    and has_none_idle(task, layout)
+    and spares_can_wait(task, layout)
 }
 
 // Either nothing changed, or the swap led to a layout that keeps the rules.
@@ -498,15 +465,6 @@ spec fn drops_came_first(task: Task, swaps: [Swap], layouts: [Layout]) -> Bool {
       at < layouts.size and has_none_spare(task, layouts[at])
     }
   }
-}
-
-// These hubs closed, and nothing else changed.
-spec fn only_closed(before: Layout, after: Layout, closed: [Int]) -> Bool {
-  after.hubs.size <= before.hubs.size
-    and (every hub in closed { before.hubs.has(hub) })
-    and every hub: Int {
-      after.hubs.has(hub) == (before.hubs.has(hub) and not closed.has(hub))
-    }
 }
 
 spec fn Swap.improves(self, from: Int, to: Int) -> Bool {
