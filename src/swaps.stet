@@ -5,10 +5,10 @@
 
 part proofs/progress, proofs/swaps
 
-import ./forecast { Forecast, Closable }
+import ./forecast { Closable, Forecast }
 import ./layout { Choices, Layout, choices_are_nearest }
 import ./measures { cost, is_score, objective, worst_served }
-import ./needs { spares_can_wait, has_none_spare, is_spare, none_can_close, spare_can_close }
+import ./needs { has_none_spare, is_spare, none_can_close, spare_can_close, spares_can_wait }
 import ./probe { Probe }
 import ./problem { Goal, max_cost }
 import ./skipping/prospects { Prospects }
@@ -144,9 +144,11 @@ fn shorten_total(
 
   forecast = Forecast(task, layout, task.goal.cutoff())
   stocks = stock_by_zone(task, layout)
-  for site in sites_from(task, resume_at) {
+  for site in task.sites_from(resume_at) {
     if not prospects.may_help(site) or layout.hubs.has(site) { continue }
     if not stocks[task.zone_of(site)].could_get_hub(forecast) { continue }
+
+    // This goal has no range or cutoff to keep a search out of empty land, so the margins do that.
     probe.visit_trimmed_catchment(task.network, layout, site, prospects.search_margins())
     replaced = cheapest(forecast.replaceable(task, layout, probe.visits)) else continue
     if replaced.change >= 0 { continue }
@@ -197,9 +199,10 @@ fn offers_for_worst(task: Task, layout: Layout, edit probe: Probe) -> List<Offer
   probe.visit_around(task.network, worst.node, cutoff)
   nearby = Set.of(probe.visits.map(visit => visit.node))
   var offers = List<Offer>()
-  for site in vacant_sites(task, layout, 0) {
-    if not nearby.has(site) { continue }
-    replaced = cheapest(replaceable_by(task, layout, forecast, edit probe, site)) else continue
+  for site in task.sites {
+    if not nearby.has(site) or layout.hubs.has(site) { continue }
+    probe.visit_catchment(task.network, layout, site, cutoff)
+    replaced = cheapest(forecast.replaceable(task, layout, probe.visits)) else continue
     longest = max(
       longest_after(task, layout, probe, replaced.hub, users[replaced.hub]),
       longest_after(task, layout, probe, replaced.hub, users[worst_hub]),
@@ -249,12 +252,14 @@ fn lower_cost(task: Task, edit layout: Layout, edit probe: Probe, resume_at: Int
   if hub_to_drop(task, forecast) is some(hub) { return try_swap(task, edit layout, none, [hub]) }
 
   stocks = stock_by_zone(task, layout)
-  for site in vacant_sites(task, layout, resume_at) {
+  for site in task.sites_from(resume_at) {
     invariant identical(layout, old layout)
 
     // No hub is spare, so a site can only replace those in its own zone, and has to cost less.
     if not stocks[task.zone_of(site)].has_pair_dearer_than(task.prices[site]) { continue }
-    hubs = replaceable_by(task, layout, forecast, edit probe, site).map(closable => closable.hub)
+    if layout.hubs.has(site) { continue }
+    probe.visit_catchment(task.network, layout, site, forecast.cutoff)
+    hubs = forecast.replaceable(task, layout, probe.visits).map(closable => closable.hub)
     if replace_hubs(task, edit layout, site, hubs) is some(swap) { return swap }
   }
 
@@ -307,47 +312,14 @@ fn miss_less(
   }
 
   stakes = Stakes(task, layout, budget)
-  for site in vacant_sites(task, layout, resume_at) {
-    if not stakes.may_help(task, site) { continue }
+  for site in task.sites_from(resume_at) {
+    if not stakes.may_help(task, site) or layout.hubs.has(site) { continue }
     probe.visit_catchment(task.network, layout, site, task.goal.range())
     closed = stakes.hubs_to_close(task, layout, site, probe.visits) else continue
     if try_swap(task, edit layout, site, closed) is some(swap) { return swap }
   }
 
   none
-}
-
-// The sites from `first` on and then round again. Starting over after each swap would keep trying
-// the sites that have just failed.
-fn sites_from(task: Task, first: Int) -> List<Int> {
-  claim every site in result { task.sites.has(site) }
-
-  at = task.sites.partition_point(site => site < first)
-  task.sites[at..] + task.sites[..at]
-}
-
-// Those of `sites_from` that have no hub.
-fn vacant_sites(task: Task, layout: Layout, first: Int) -> List<Int> {
-  claim every site in result { is_vacant(task, layout, site) }
-
-  sites_from(task, first).filter(site => not layout.hubs.has(site))
-}
-
-// The new hubs that are worth closing if this site opened.
-fn replaceable_by(
-  task: Task,
-  layout: Layout,
-  forecast: Forecast,
-  edit probe: Probe,
-  site: Int,
-) -> List<Closable> {
-  proved require task.allows(layout), task.serves_all(layout), forecast.is_about(layout)
-  proved require task.sites.has(site), probe.is_ready(task.demand.size)
-  claim probe.is_ready(task.demand.size)
-  claim every spare in result { is_movable(task, layout, spare.hub) }
-
-  probe.visit_catchment(task.network, layout, site, forecast.cutoff)
-  forecast.replaceable(task, layout, probe.visits)
 }
 
 // Makes the swap only if everyone is still served, any budget is kept, and the objective is

@@ -4,9 +4,9 @@ part proofs/task
 
 import ./layout { Layout, Trip, choices_are_nearest }
 import ./network { Network }
-import ./skipping/zones { Zones }
 import ./problem { Goal, Problem, Refusal, max_cost, max_travel }
 import ./routes { has_route }
+import ./skipping/zones { Zones }
 
 pub type Task {
   pub readonly goal: Goal,
@@ -106,6 +106,15 @@ pub fn Task.must_serve(self, node: Int) -> Bool {
   require 0 <= node < @ideal.size
 
   @ideal[node] is not none
+}
+
+// The sites from `first` on and then round again. Starting over after each swap would keep trying
+// the sites that have just failed.
+pub fn Task.sites_from(self, first: Int) -> List<Int> {
+  claim every site in result { @sites.has(site) }
+
+  at = @sites.partition_point(site => site < first)
+  @sites[at..] + @sites[..at]
 }
 
 pub fn Task.zone_of(self, node: Int) -> Int {
