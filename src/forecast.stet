@@ -16,6 +16,8 @@ fn Closing.is_possible(self, task: Task) -> Bool { @stranded == 0 and not task.e
 // A hub that could close and strand nobody, and how the total trip would then have changed.
 pub data Closable { hub: Int, change: Int }
 
+pub fn cheapest(hubs: [Closable]) -> Closable? { hubs.min_by(closable => closable.change) }
+
 // It describes one layout, which has to serve everyone, and must be made again when that changes.
 pub type Forecast {
   // The longest trip to allow. It may be shorter than some trips are now.

@@ -5,18 +5,18 @@
 
 part proofs/progress, proofs/swaps
 
-import ./forecast { Closable, Forecast }
-import ./layout { Choices, Layout, choices_are_nearest }
-import ./measures { cost, is_score, objective, worst_served }
+import ./finders/budget { miss_less }
+import ./finders/cover { lower_cost }
+import ./finders/total { shorten_total }
+import ./finders/worst { shorten_worst }
+import ./layout { Layout }
+import ./measures { cost, is_score, objective }
 import ./needs { has_none_spare, is_spare, none_can_close, spare_can_close, spares_can_wait }
 import ./probe { Probe }
-import ./problem { Goal, max_cost }
+import ./problem { Goal }
 import ./skipping/prospects { Prospects }
-import ./skipping/tallies { stock_by_zone }
-import ./spares { close_spares, hub_to_drop, only_closed }
-import ./stakes { Stakes }
+import ./spares { close_spares, only_closed }
 import ./task { Task, fewer_cost_no_more, opening_adds_its_price }
-import ./usage { users_by_node }
 
 // `before` and `after` are values of the objective.
 pub data Swap { opened: Int?, closed: List<Int>, before: Int, after: Int }
@@ -127,204 +127,9 @@ fn finish_cover(
   proof last_swap_grows(task, old swaps, swaps, history.layouts, old layout, layout, spare)
 }
 
-fn shorten_total(
-  task: Task,
-  edit layout: Layout,
-  edit probe: Probe,
-  prospects: Prospects,
-  resume_at: Int,
-) -> Swap? {
-  proved require task.allows(layout), task.serves_all(layout), probe.is_ready(task.demand.size)
-  proved require prospects.are_for(task.demand.size)
-  claim probe.is_ready(task.demand.size)
-  claim is_step(task, old layout, layout, result)
-  claim if result is some(swap) {
-    swap.improves(objective(task, old layout), objective(task, layout))
-  }
-
-  forecast = Forecast(task, layout, task.goal.cutoff())
-  stocks = stock_by_zone(task, layout)
-  for site in task.sites_from(resume_at) {
-    if not prospects.may_help(site) or layout.hubs.has(site) { continue }
-    if not stocks[task.zone_of(site)].could_get_hub(forecast) { continue }
-
-    // This goal has no range or cutoff to keep a search out of empty land, so the margins do that.
-    probe.visit_trimmed_catchment(task.network, layout, site, prospects.search_margins())
-    replaced = cheapest(forecast.replaceable(task, layout, probe.visits)) else continue
-    if replaced.change >= 0 { continue }
-    if try_swap(task, edit layout, site, [replaced.hub]) is some(swap) { return swap }
-  }
-
-  none
-}
-
-// A swap that would shorten the worst trip. `longest` is the longest trip that it would leave among
-// those who now use either the hub that closes or the worst-served node's hub.
-data Offer { site: Int, replaced: Closable, longest: Int }
-
-// Makes the offer whose `longest` is least, so that a hub goes to the middle of its users at once.
-// Going by the total would let a city hold a hub back to one node for each swap, and going by the
-// whole network's worst trip would let two far-off hubs hold each other back in the same way.
-fn shorten_worst(task: Task, edit layout: Layout, edit probe: Probe) -> Swap? {
-  proved require task.allows(layout), task.serves_all(layout), probe.is_ready(task.demand.size)
-  claim probe.is_ready(task.demand.size)
-  claim is_step(task, old layout, layout, result)
-  claim if result is some(swap) {
-    swap.improves(objective(task, old layout), objective(task, layout))
-  }
-
-  offers = offers_for_worst(task, layout, edit probe)
-  best = try offers.min_by(offer => (offer.longest, offer.replaced.change))
-  try_swap(task, edit layout, best.site, [best.replaced.hub])
-}
-
-// Each site that would help makes one offer, with the hub whose closing leaves the least total.
-fn offers_for_worst(task: Task, layout: Layout, edit probe: Probe) -> List<Offer> {
-  proved require task.allows(layout), task.serves_all(layout), probe.is_ready(task.demand.size)
-  claim probe.is_ready(task.demand.size)
-  claim every offer in result {
-    is_vacant(task, layout, offer.site) and is_movable(task, layout, offer.replaced.hub)
-  }
-
-  proof choices_are_nearest(layout, task.network)
-  worst = worst_served(task, layout) else return []
-  worst_hub = layout.choices[worst.node].nearest?.hub else panic("the worst-served node has a hub")
-  users = users_by_node(layout.choices.map(choices => choices.nearest))
-  cutoff = worst.distance - 1
-  forecast = Forecast(task, layout, cutoff)
-  stocks = stock_by_zone(task, layout)
-  if not stocks[task.zone_of(worst.node)].could_get_hub(forecast) { return [] }
-
-  // Only a site that's within the cutoff of the worst-served node can help.
-  probe.visit_around(task.network, worst.node, cutoff)
-  nearby = Set.of(probe.visits.map(visit => visit.node))
-  var offers = List<Offer>()
-  for site in task.sites {
-    if not nearby.has(site) or layout.hubs.has(site) { continue }
-    probe.visit_catchment(task.network, layout, site, cutoff)
-    replaced = cheapest(forecast.replaceable(task, layout, probe.visits)) else continue
-    longest = max(
-      longest_after(task, layout, probe, replaced.hub, users[replaced.hub]),
-      longest_after(task, layout, probe, replaced.hub, users[worst_hub]),
-    )
-
-    offers.push(Offer { site, replaced, longest })
-  }
-
-  offers
-}
-
-// The longest trip that anyone at these nodes would make, if one hub closed and the site that was
-// last probed opened.
-fn longest_after(task: Task, layout: Layout, probe: Probe, closed: Int, nodes: [Int]) -> Int {
-  proved require layout.choices.size == task.demand.size, probe.is_ready(task.demand.size)
-  proved require every node in nodes { 0 <= node < task.demand.size }
-
-  var longest = 0
-  for node in nodes {
-    if not task.must_serve(node) { continue }
-    Choices { nearest, second } = layout.choices[node]
-    kept = if nearest?.hub == closed { second } else { nearest }
-    longest = max(longest, min(kept?.distance else Int.max_value(), probe.distance_to(node)))
-  }
-
-  longest
-}
-
-fn cheapest(hubs: [Closable]) -> Closable? { hubs.min_by(closable => closable.change) }
-
-// Closes a hub that isn't needed, or else replaces one or two hubs with a site that costs less.
-fn lower_cost(task: Task, edit layout: Layout, edit probe: Probe, resume_at: Int) -> Swap? {
-  proved require task.goal is :cover_within(_),
-    is_sound(task, layout),
-    probe.is_ready(task.demand.size)
-  claim probe.is_ready(task.demand.size)
-  claim is_step(task, old layout, layout, result)
-  claim if result is some(swap) {
-    swap.improves(objective(task, old layout), objective(task, layout))
-  } else {
-    has_none_spare(task, layout)
-  }
-
-  claim if result?.opened is not none { has_none_spare(task, old layout) }
-
-  forecast = Forecast(task, layout, task.goal.cutoff())
-  if hub_to_drop(task, forecast) is some(hub) { return try_swap(task, edit layout, none, [hub]) }
-
-  stocks = stock_by_zone(task, layout)
-  for site in task.sites_from(resume_at) {
-    invariant identical(layout, old layout)
-
-    // No hub is spare, so a site can only replace those in its own zone, and has to cost less.
-    if not stocks[task.zone_of(site)].has_pair_dearer_than(task.prices[site]) { continue }
-    if layout.hubs.has(site) { continue }
-    probe.visit_catchment(task.network, layout, site, forecast.cutoff)
-    hubs = forecast.replaceable(task, layout, probe.visits).map(closable => closable.hub)
-    if replace_hubs(task, edit layout, site, hubs) is some(swap) { return swap }
-  }
-
-  none
-}
-
-// Opens the site in place of one or two of these hubs, if they cost more than it does.
-fn replace_hubs(task: Task, edit layout: Layout, site: Int, hubs: [Int]) -> Swap? {
-  proved require task.allows(layout), is_vacant(task, layout, site)
-  proved require every hub in hubs { is_movable(task, layout, hub) }
-  claim is_step(task, old layout, layout, result)
-  claim if result is some(swap) {
-    swap.improves(objective(task, old layout), objective(task, layout))
-  }
-
-  prove every hub in hubs { 0 <= hub < task.prices.size }
-  prove every price in task.prices { price <= max_cost }
-  dearest = try hubs.max_by(hub => task.prices[hub])
-  if task.prices[dearest] > task.prices[site] {
-    return try_swap(task, edit layout, site, [dearest])
-  }
-
-  // Two hubs that could each close may not both be able to, if they back each other up.
-  for at, first in hubs {
-    invariant identical(layout, old layout)
-
-    for second in hubs[at + 1..] {
-      if task.prices[first] + task.prices[second] <= task.prices[site] { continue }
-      if try_swap(task, edit layout, site, [first, second]) is some(swap) { return swap }
-    }
-  }
-
-  none
-}
-
-// Opens a site that reaches missed demand, or moves a hub to one, within the budget.
-fn miss_less(
-  task: Task,
-  edit layout: Layout,
-  edit probe: Probe,
-  budget: Int,
-  resume_at: Int,
-) -> Swap? {
-  proved require task.allows(layout), task.serves_all(layout), probe.is_ready(task.demand.size)
-  proved require task.goal is :most_in_range(_, _), budget >= 0
-  claim probe.is_ready(task.demand.size)
-  claim is_step(task, old layout, layout, result)
-  claim if result is some(swap) {
-    swap.improves(objective(task, old layout), objective(task, layout))
-  }
-
-  stakes = Stakes(task, layout, budget)
-  for site in task.sites_from(resume_at) {
-    if not stakes.may_help(task, site) or layout.hubs.has(site) { continue }
-    probe.visit_catchment(task.network, layout, site, task.goal.range())
-    closed = stakes.hubs_to_close(task, layout, site, probe.visits) else continue
-    if try_swap(task, edit layout, site, closed) is some(swap) { return swap }
-  }
-
-  none
-}
-
 // Makes the swap only if everyone is still served, any budget is kept, and the objective is
 // strictly smaller. It also closes the hubs that this makes spare, unless they can wait.
-fn try_swap(task: Task, edit layout: Layout, opened: Int?, closed: [Int]) -> Swap? {
+pub fn try_swap(task: Task, edit layout: Layout, opened: Int?, closed: [Int]) -> Swap? {
   proved require task.allows(layout), if opened is some(site) { is_vacant(task, layout, site) }
   proved require closed.size > 0 or task.goal is :most_in_range(_, _)
   proved require every hub in closed { is_movable(task, layout, hub) }
@@ -376,11 +181,11 @@ fn try_swap(task: Task, edit layout: Layout, opened: Int?, closed: [Int]) -> Swa
   Swap { opened, closed: closed + spare, before, after }
 }
 
-spec fn is_vacant(task: Task, layout: Layout, site: Int) -> Bool {
+pub spec fn is_vacant(task: Task, layout: Layout, site: Int) -> Bool {
   task.sites.has(site) and not layout.hubs.has(site)
 }
 
-spec fn is_movable(task: Task, layout: Layout, hub: Int) -> Bool {
+pub spec fn is_movable(task: Task, layout: Layout, hub: Int) -> Bool {
   layout.hubs.has(hub) and not task.existing.has(hub)
 }
 
@@ -393,7 +198,7 @@ pub spec fn is_sound(task: Task, layout: Layout) -> Bool {
 }
 
 // Either nothing changed, or the swap led to a layout that keeps the rules.
-spec fn is_step(task: Task, before: Layout, after: Layout, swap: Swap?) -> Bool {
+pub spec fn is_step(task: Task, before: Layout, after: Layout, swap: Swap?) -> Bool {
   made = swap else return identical(after, before)
   is_sound(task, after) and leads(made, task, before, after)
 }
@@ -439,7 +244,7 @@ spec fn drops_came_first(task: Task, swaps: [Swap], layouts: [Layout]) -> Bool {
   }
 }
 
-spec fn Swap.improves(self, from: Int, to: Int) -> Bool {
+pub spec fn Swap.improves(self, from: Int, to: Int) -> Bool {
   @before == from and @after == to and to < from
 }
 
