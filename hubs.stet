@@ -6,11 +6,13 @@ pub module
 
 must not panic
 
+import ./src/history
 import ./src/layout
 import ./src/measures
 import ./src/problem
 import ./src/report
 import ./src/rules
+import ./src/search
 import ./src/seeding
 import ./src/spending
 import ./src/swaps
@@ -48,7 +50,7 @@ pub fn place(problem: Problem, goal: Goal, max_swaps: Int? = none) -> Placement 
   claim if succeeds { rules.has_true_figures(problem, goal, result) }
   claim if succeeds { rules.has_true_hubs(problem, goal, result) }
   claim if succeeds { rules.foresees_losses(problem, goal, result) }
-  claim if succeeds { swaps.descend_to(result.swaps, result.objective) }
+  claim if succeeds { history.descend_to(result.swaps, result.objective) }
   claim if succeeds { rules.has_true_swaps(problem, goal, result) }
   claim if succeeds and max_swaps is some(limit) { result.swaps.size <= limit }
 
@@ -70,7 +72,7 @@ pub fn place(problem: Problem, goal: Goal, max_swaps: Int? = none) -> Placement 
     :most_in_range(budget, _) => spending.greedy_spend(task, budget)
   }
 
-  accepted = swaps.improve(task, edit layout, max_swaps)
+  accepted = search.improve(task, edit layout, max_swaps)
   placement = report.describe(task, layout, accepted)
   proof rules.hubs_are_allowed(problem, goal, task, layout, placement)
   proof rules.hubs_are_needed(task, layout, placement)

@@ -2,6 +2,7 @@
 
 part proofs/rules
 
+import ./history { History, has_history, is_history }
 import ./layout { Layout, Trip, choices_are_nearest }
 import ./measures { demand_of, is_objective, is_worst, missed_by, travel }
 import ./needs { has_none_spare, relies_on }
@@ -9,7 +10,7 @@ import ./routes { empty_route, has_route, is_connected, route_connects, same_pie
 import ./seeding { are_apart, has_customer, is_sparse, takes }
 import ./problem { Goal, Problem }
 import ./report { Placement, are_in_order, describes }
-import ./swaps { History, Swap, has_history, is_history, is_sound }
+import ./swaps { Swap, is_sound }
 import ./task { Task, demand_at }
 import ./usage { reliant_on, trip_without, users_of }
 

@@ -1,7 +1,7 @@
 // The search as it runs without a limit, so that claims can say where a limit stops it. Only claims
 // call these functions.
 
-part of swaps
+part of search
 
 // All that the search carries from one step to the next, and the swap that its last step made.
 data Progress { layout: Layout, probe: Probe, prospects: Prospects, resume_at: Int, swap: Swap? }

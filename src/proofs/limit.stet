@@ -1,6 +1,6 @@
 // Why the swaps are still true after the last one has taken in the spare hubs.
 
-part of swaps
+part of limit
 
 // The site that a swap opened isn't among the spare hubs. If it were, fewer hubs would have done
 // before the swap, which would then have been a drop.
