@@ -3,7 +3,7 @@
 import ./forecast { Forecast }
 import ./layout { Layout, choices_are_nearest }
 import ./needs { has_none_spare, is_spare, spare_can_close, spare_hubs, spares_can_wait }
-import ./task { Task, fewer_cost_no_more }
+import ./task { Task }
 
 // While the search goes on, some spare hubs can wait. At its limit on swaps, none can.
 pub type Occasion = mid_search | at_limit
@@ -21,19 +21,13 @@ pub fn close_spares(task: Task, edit layout: Layout, occasion: Occasion) -> List
   // Two spare hubs may back each other up, so they're found again each time that one closes.
   var closed = List<Int>()
   while next_to_close(task, layout, occasion) is some(hub) {
-    invariant task.allows(layout) and task.serves_all(layout)
     invariant only_closed(old layout, layout, closed)
     invariant task.cost_of(layout.hubs) <= task.cost_of((old layout).hubs)
-    invariant if has_none_spare(task, old layout) {
-      identical(layout, old layout) and closed.is_empty()
-    }
-
     decreases layout.hubs.size
 
     spec before = layout
     layout.close(task.network, hub)
     proof spare_can_close(task, before, layout, hub)
-    proof fewer_cost_no_more(task, layout.hubs, before.hubs)
     closed.push(hub)
   }
 

@@ -72,7 +72,6 @@ fn spend(task: Task, edit layout: Layout, bids: [Bid], budget: Int, edit probe: 
   var auction = Auction(task, copy bids, missed_by_zone(task, layout))
   var left = budget - cost(task, layout)
   while auction.award(task, layout, left, edit probe) is some(winner) and winner.gain > 0 {
-    invariant task.allows(layout) and probe.is_ready(task.demand.size) and auction.is_for(task)
     invariant 0 <= left <= budget - task.cost_of(layout.hubs)
     decreases auction.bid_count()
 

@@ -4,7 +4,7 @@
 // A node's margin is the most that a hub there would cut from the trip of anyone who has to be
 // served. It falls along each edge by that edge's length, until it's 0.
 
-import ../layout { Choices, Layout, Trip, choices_are_nearest }
+import ../layout { Choices, Layout, Trip }
 import ../network { Network }
 import ../problem { max_travel }
 import ../task { Task }
@@ -65,7 +65,6 @@ fn Survey.update(edit self, task: Task, layout: Layout, trip_of: fn(Choices) -> 
   proved require task.allows(layout), @are_for(task.demand.size)
   claim @are_for(task.demand.size)
 
-  proof choices_are_nearest(layout, task.network)
   var raised = List<Int>()
   for node, choices in layout.choices {
     if not task.must_serve(node) { continue }

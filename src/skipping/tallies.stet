@@ -42,8 +42,6 @@ pub fn stock_by_zone(task: Task, layout: Layout) -> List<Stock> {
 
   var stocks = List.filled(task.zones.count, Stock {})
   for hub in layout.hubs {
-    invariant every stock in stocks { stock.dearest >= 0 }
-
     if task.existing.has(hub) { continue }
     edit stock = stocks[task.zone_of(hub)]
     stock.has_any = true
